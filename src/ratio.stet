@@ -1,0 +1,144 @@
+// Exact fractions of any size. They hold both the exponents of dimensions and the worksheet's
+// values.
+import big { Integer }
+
+// A fraction is always in lowest terms, so `==` compares values.
+pub type Ratio { pub readonly top: Integer, pub readonly bottom: Integer }
+  claim @bottom.value() > 0
+
+pub Ratio is Shown {
+  fn text(self) -> Text {
+    if @is_whole() { "{@top}" } else { "{@top}/{@bottom}" }
+  }
+}
+
+// Says that `ratio` is worth `top / bottom`, without dividing.
+pub spec fn is_worth(ratio: Ratio, top: Int, bottom: Int) -> Bool {
+  ratio.top.value() * bottom == top * ratio.bottom.value()
+}
+
+pub spec fn is_sum(sum: Ratio, a: Ratio, b: Ratio) -> Bool {
+  is_worth(
+    sum,
+    a.top.value() * b.bottom.value() + b.top.value() * a.bottom.value(),
+    a.bottom.value() * b.bottom.value(),
+  )
+}
+
+pub spec fn is_product(product: Ratio, a: Ratio, b: Ratio) -> Bool {
+  is_worth(product, a.top.value() * b.top.value(), a.bottom.value() * b.bottom.value())
+}
+
+fn divide_evenly(number: Integer, factor: Integer) -> Integer {
+  claim result.value() * factor.value() == number.value()
+
+  division = number.div_rem_truncated(factor) else panic("a common factor isn't zero")
+  if not division.remainder.is_zero() { panic("a common factor divides evenly") }
+  division.quotient
+}
+
+fn reduced(top: Integer, bottom: Integer) -> Ratio {
+  proved require bottom.value() > 0
+  claim is_worth(result, top.value(), bottom.value())
+
+  factor = top.magnitude.gcd(bottom.magnitude).to_integer()
+  Ratio { top: divide_evenly(top, factor), bottom: divide_evenly(bottom, factor) }
+}
+
+pub fn Ratio.of_integer(take number: Integer) -> Ratio {
+  Ratio { top: number, bottom: Integer.from_int(1) }
+}
+
+pub fn Ratio.new(top: Int, bottom: Int = 1) -> Ratio {
+  require bottom > 0
+  claim is_worth(result, top, bottom)
+
+  reduced(Integer.from_int(top), Integer.from_int(bottom))
+}
+
+pub fn Ratio.is_zero(self) -> Bool { @top.is_zero() }
+pub fn Ratio.is_negative(self) -> Bool { @top.negative }
+pub fn Ratio.is_whole(self) -> Bool { @bottom.to_int() == 1 }
+
+// Returns the size of the longer of its two parts.
+pub fn Ratio.bit_length(self) -> Int {
+  max(@top.magnitude.bit_length(), @bottom.magnitude.bit_length())
+}
+
+pub fn Ratio.negated(self) -> Ratio {
+  claim is_worth(result, -@top.value(), @bottom.value())
+
+  Ratio { top: @top.neg(), bottom: @bottom }
+}
+
+pub fn Ratio.abs(self) -> Ratio { Ratio { top: @top.abs(), bottom: @bottom } }
+
+pub fn Ratio.plus(self, other: Ratio) -> Ratio {
+  claim is_sum(result, self, other)
+
+  reduced(@top.mul(other.bottom).add(other.top.mul(@bottom)), @bottom.mul(other.bottom))
+}
+
+pub fn Ratio.minus(self, other: Ratio) -> Ratio {
+  claim is_worth(
+    result,
+    @top.value() * other.bottom.value() - other.top.value() * @bottom.value(),
+    @bottom.value() * other.bottom.value(),
+  )
+
+  @plus(other.negated())
+}
+
+pub fn Ratio.times(self, other: Ratio) -> Ratio {
+  claim is_product(result, self, other)
+
+  reduced(@top.mul(other.top), @bottom.mul(other.bottom))
+}
+
+// Returns none for zero.
+pub fn Ratio.inverse(self) -> Ratio? {
+  if @is_zero() { return none }
+  Ratio { top: if @is_negative() { @bottom.neg() } else { @bottom }, bottom: @top.abs() }
+}
+
+// Returns none if `divisor` is zero.
+pub fn Ratio.divided_by(self, divisor: Ratio) -> Ratio? {
+  claim (result is none) == (divisor.top.value() == 0)
+  claim if result is some(quotient) {
+    is_worth(quotient, @top.value() * divisor.bottom.value(), @bottom.value() * divisor.top.value())
+  }
+
+  @times(try divisor.inverse())
+}
+
+pub fn Ratio.is_less_than(self, other: Ratio) -> Bool { @minus(other).is_negative() }
+
+pub fn Ratio.floor(self) -> Ratio {
+  division = @top.div_rem_floor(@bottom) else panic("a denominator isn't zero")
+  Ratio.of_integer(division.quotient)
+}
+
+// Returns none unless it's a whole number that fits.
+pub fn Ratio.to_int(self) -> Int? {
+  if @is_whole() { @top.to_int() } else { none }
+}
+
+// Returns none for a negative power of zero. The result grows with the exponent, so limit that.
+pub fn Ratio.pow(self, exponent: Int) -> Ratio? {
+  base = if exponent < 0 { try @inverse() } else { self }
+  count = exponent.abs()
+  Ratio { top: base.top.pow(count), bottom: base.bottom.pow(count) }
+}
+
+// Returns the nearest float, or none if it's too large, or too small to keep a float's precision.
+pub fn Ratio.to_float(self) -> F64? {
+  float = try @top.divide_to_float(@bottom)
+  if @is_zero() or float.abs() >= F64.smallest_normal() { float } else { none }
+}
+
+// Returns the float's exact value, or none for an infinity or NaN.
+pub fn Ratio.of_float(float: F64) -> Ratio? {
+  (fraction, exponent) = float.frexp()
+  significand = try Integer.from_float(fraction.ldexp(53))
+  Ratio.of_integer(significand).times(try Ratio(2).pow(exponent - 53))
+}
