@@ -45,6 +45,8 @@ fn reduced(top: Integer, bottom: Integer) -> Ratio {
   Ratio { top: divide_evenly(top, factor), bottom: divide_evenly(bottom, factor) }
 }
 
+pub fn Ratio.zero() -> Ratio { Ratio.of_integer(Integer.from_int(0)) }
+
 pub fn Ratio.of_integer(take number: Integer) -> Ratio {
   Ratio { top: number, bottom: Integer.from_int(1) }
 }
