@@ -1,0 +1,43 @@
+// How a worksheet's numbers are read, kept and printed. A number stays an exact fraction until it
+// gets very long, and is then rounded as a float would be.
+import big { Integer }
+import printf
+import ./ratio { Ratio }
+
+// A fraction whose parts are no longer than this is well inside a float's range.
+pub const max_exact_bits = 1000
+
+pub type Digits = Int where 1 <= it <= 15
+
+pub fn is_kept_exactly(number: Ratio) -> Bool { number.bit_length() <= max_exact_bits }
+
+// Returns the number as it's kept, or none if it's outside a float's range. The result depends
+// only on the value, and never on the units or the steps that it came from.
+pub fn kept(take number: Ratio) -> Ratio? {
+  if is_kept_exactly(number) { number } else { Ratio.of_float(try number.to_float()) }
+}
+
+// Takes a number that `kept` returned.
+pub fn float_of(number: Ratio) -> F64 { number.to_float() else panic("a kept number is in range") }
+
+// Returns the exact value of a numeral such as 1.5e-3, or none if it's outside a float's range.
+pub fn parse(numeral: Str) -> Ratio? {
+  lowered = numeral.lower_ascii()
+  (significand, exponent) = lowered.cut('e')
+  (whole, point) = significand.cut('.')
+  fraction = point else ""
+  digits = whole + fraction
+  number = Ratio.of_integer(try Integer.parse_decimal(digits, digits.size))
+  if number.is_zero() { return number }
+
+  // The range is tested first, since a huge power of ten would take all the memory.
+  float = try numeral.to_float()
+  if not F64.smallest_normal() <= float <= F64.max_value() { return none }
+  shift = try (exponent else "0").to_int()
+  number.times(try Ratio(10).pow(shift - fraction.size))
+}
+
+// Writes a kept number with at most this many significant digits.
+pub fn format(number: Ratio, digits: Digits) -> Text {
+  printf.format_double(float_of(number), 'g', digits)
+}

@@ -1,0 +1,39 @@
+type Count = Int where 1 <= it <= 1_000_000
+
+fn meters(top: Int, bottom: Int = 1) -> Unit {
+  Unit.standard(dimension.base("length")).scaled(Ratio(top, bottom)) else panic("it's above zero")
+}
+
+test "a foot is exactly twelve inches" {
+  expect meters(3048, 10_000).to_si(Ratio(1)) == meters(254, 10_000).to_si(Ratio(12))
+}
+
+test "a conversion multiplies by the unit's size, and the way back undoes it" (
+  top: Count,
+  bottom: Count,
+  number: i32,
+) {
+  unit = meters(top, bottom)
+  in_si = Ratio(number * top, bottom)
+  expect unit.to_si(Ratio(number)) == in_si
+  expect unit.from_si(in_si) == Ratio(number)
+}
+
+test "one quantity converts to one number, even under a root" (size: Count, number: i16) {
+  root = Ratio(1, 2)
+  expect meters(size * 9).pow(root).to_si(Ratio(number))
+    == meters(size).pow(root).to_si(Ratio(Int(number) * 3))
+}
+
+test "a root of a unit has the right size" {
+  unit = meters(254, 10_000).pow(Ratio(-13, 20))
+  expect not unit.is_exact()
+  expect unit.worth()?.to_float() is some(worth) and worth.is_near(0.0254.pow(-0.65), 1e-13)
+}
+
+test "a unit's size is above zero" { expect Unit.one().scaled(Ratio(each(0, -1))) is none }
+
+test "an absurd power of a unit is out of range" {
+  expect meters(3).pow(Ratio(each(1000, -1000, Int.max_value(), Int.min_value()))).to_si(Ratio(1))
+    is none
+}
