@@ -1,0 +1,59 @@
+fn number(numeral: Str) -> Ratio {
+  size = numbers.parse(numeral.trim_prefix("-")) else panic("it's a numeral")
+  numbers.kept(if numeral.starts_with("-") { size.negated() } else { size }) else panic("it fits")
+}
+
+fn result(operation: Operation, operands: Str) -> Text {
+  numbers.format(operation.calculate(operands.words().map(word => number(word))), 12)
+}
+
+test "arithmetic is exact" {
+  expect Operation.add.calculate([number("0.1"), number("0.2")]) == number("0.3")
+  expect Operation.divide.calculate([Ratio(1), Ratio(-3)]) == Ratio(-1, 3)
+  expect Operation.power.calculate([number("-0.1"), Ratio(-3)]) == Ratio(-1000)
+}
+
+test "each operation" {
+  expect result(:subtract, "1 3") == "-2"
+  expect result(:multiply, "1.5 3") == "4.5"
+  expect result(:negate, "2") == "-2"
+  expect result(:power, "32 0.2") == "2"
+  expect result(:power, "0 0.5") == "0"
+  expect result(:power, "1.0009765625 1000") == "2.65404787102"
+  expect result(:power, "-1 100000000000000000001") == "-1"
+  expect result(:sqrt, "2") == "1.41421356237"
+  expect result(:cbrt, "-27") == "-3"
+  expect result(:abs, "-2") == "2"
+  expect result(:min, each("1 -2", "-2 1")) == "-2"
+  expect result(:max, each("1 -2", "-2 1")) == "1"
+  expect result(:ln, "10") == "2.30258509299"
+  expect result(:log10, "1000") == "3"
+  expect result(:exp, "1") == "2.71828182846"
+}
+
+test "rounding to a step" {
+  expect result(:round_up, each("250.001 50", "300 50", "300.00000000000006 50")) == "300"
+  expect result(:round_down, each("349.999 50", "300 50", "299.99999999999994 50")) == "300"
+  expect result(:round_up, "1e-30 50") == "50"
+  expect result(:round_up, "-70 50") == "-50"
+  expect result(:round_down, "-70 50") == "-100"
+}
+
+test "a calculation with no answer fails" {
+  expect result(:divide, "1 0") fails :division_by_zero
+  expect result(:power, each("0 -1", "0 -0.5")) fails :division_by_zero
+  expect result(:sqrt, "-1") fails :negative_root
+  expect result(:power, "-8 0.2") fails :negative_root
+  expect result(each(:ln, :log10), each("0", "-1")) fails :bad_logarithm
+  expect result(each(:round_up, :round_down), each("1 0", "1 -1")) fails :bad_step
+  expect result(:multiply, each("1e200 1e200", "1e-200 1e-200")) fails :out_of_range
+  expect result(:power, each("10 400", "10 -400.5", "2 1e300")) fails :out_of_range
+  expect result(:exp, each("1000", "-1000")) fails :out_of_range
+}
+
+test "any operands give a number in range, or a fault" (operation: Operation, x: F64, y: F64) {
+  operands = [x, y].filter_map(float => numbers.kept(try Ratio.of_float(float)))
+  if operands.size < operation.operand_count { return }
+  answer = operation.calculate(operands[..operation.operand_count]) catch _ { return }
+  expect answer.to_float() is not none
+}
