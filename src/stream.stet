@@ -1,0 +1,76 @@
+// A position in a worksheet's tokens, for the parsers.
+import ./numbers
+import ./problem { Problem, Span }
+import ./ratio { Ratio }
+import ./tokens { Token }
+
+pub type Stream { tokens: List<Token>, pub readonly position: Size = 0 }
+
+pub fn Stream.new(source: Str) -> Stream { Stream { tokens: tokens.split(source) } }
+
+pub fn Stream.is_at_end(self) -> Bool { @position == @tokens.size }
+
+// Inside a statement there's always a next token, since each statement ends with a `line_end`.
+pub fn Stream.peek(self) -> read Token { @tokens[@position] }
+
+pub fn Stream.next(edit self) -> Token {
+  @position += 1
+  @tokens[@position - 1]
+}
+
+pub fn Stream.eat(edit self, text: Str) -> Bool {
+  if @peek().text != text { return false }
+  @position += 1
+  true
+}
+
+// Says whether a `/` and a number come next.
+pub fn Stream.is_at_denominator(self) -> Bool {
+  @peek().text == "/" and @tokens[@position + 1].kind == :number
+}
+
+pub fn Stream.expected(self, what: Str) -> Problem {
+  token = @peek()
+  found = if token.kind == :line_end { "the end of the line" } else { "`{token.text}`" }
+  Problem(token.at, "expected {what}, but found {found}")
+}
+
+pub fn Stream.consume(edit self, symbol: Str) {
+  if not @eat(symbol) { fail @expected("`{symbol}`") }
+}
+
+pub fn Stream.name(edit self, what: Str) -> Token {
+  if @peek().kind != :name { fail @expected(what) }
+  @next()
+}
+
+pub fn Stream.number(edit self) -> Ratio {
+  if @peek().kind != :number { fail @expected("a number") }
+  token = @next()
+  numbers.parse(token.text) else fail out_of_range(token.at)
+}
+
+pub fn Stream.end_statement(edit self) {
+  if @peek().kind != :line_end { fail @expected("the end of the line") }
+  @position += 1
+}
+
+// Covers the tokens that have been read since `position` was `first`.
+pub fn Stream.span_since(self, first: Size) -> Span {
+  Span { start: @tokens[first].at.start, end: @tokens[@position - 1].at.end }
+}
+
+// Returns those tokens on one line, without comments.
+pub fn Stream.text_since(self, first: Size) -> Text {
+  var text = ""
+  for i in first..@position {
+    if i > first and @tokens[i - 1].at.end < @tokens[i].at.start { text.add(" ") }
+    text.add(@tokens[i].text)
+  }
+
+  text
+}
+
+pub fn out_of_range(at: Span) -> Problem {
+  Problem(at, "this number is too large, or too close to zero")
+}

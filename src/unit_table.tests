@@ -1,0 +1,97 @@
+import ./numbers
+
+// Returns the unit's size and dimension, after the declarations.
+fn meaning(written: Str, declarations: Str = "") -> Text {
+  var known = UnitTable.built_in(), input = Stream(written)
+  known.declare_all(declarations)
+  unit = known.read(edit input)
+  worth = unit.worth() else panic("it's in range")
+  "{numbers.format(worth, 7)} {dimension.standard_unit(unit.dimension) else ""}".trim()
+}
+
+fn complaint(written: Str, declarations: Str = "") -> Text {
+  meaning(written, declarations) catch problem { problem.message }
+}
+
+// The sizes are those of NIST Special Publication 811, appendix B.
+test "every built-in unit has its published size" {
+  published: List<(Str, Str)> = [
+    ("kg", "1 kg"),
+    ("m", "1 m"),
+    ("s", "1 s"),
+    ("K", "1 K"),
+    ("mol", "1 mol"),
+    ("km", "1000 m"),
+    ("cm", "0.01 m"),
+    ("mm", "0.001 m"),
+    ("um", "1e-06 m"),
+    ("in", "0.0254 m"),
+    ("ft", "0.3048 m"),
+    ("yd", "0.9144 m"),
+    ("mi", "1609.344 m"),
+    ("g", "0.001 kg"),
+    ("lb", "0.4535924 kg"),
+    ("min", "60 s"),
+    ("h", "3600 s"),
+    ("degR", "0.5555556 K"),
+    ("L", "0.001 m^3"),
+    ("gal", "0.003785412 m^3"),
+    ("cfm", "0.0004719474 m^3/s"),
+    ("fpm", "0.00508 m/s"),
+    ("N", "1 N"),
+    ("lbf", "4.448222 N"),
+    ("Pa", "1 Pa"),
+    ("hPa", "100 Pa"),
+    ("kPa", "1000 Pa"),
+    ("mbar", "100 Pa"),
+    ("bar", "100000 Pa"),
+    ("atm", "101325 Pa"),
+    ("psi", "6894.757 Pa"),
+    ("mmH2O", "9.80665 Pa"),
+    ("inH2O", "249.0889 Pa"),
+    ("inwg", "249.0889 Pa"),
+    ("inHg", "3386.389 Pa"),
+    ("J", "1 J"),
+    ("kJ", "1000 J"),
+    ("Btu", "1055.056 J"),
+    ("W", "1 W"),
+    ("kW", "1000 W"),
+    ("hp", "745.6999 W"),
+  ]
+  expect UnitTable.built_in().by_name.size == published.size
+  for (name, size) in published { expect meaning("[{name}]") == size }
+}
+
+test "units combine" {
+  expect meaning("[L/s/m^2]") == "0.001 m/s"
+  expect meaning("[kJ/(kg*K)]") == "1000 m^2/(s^2*K)"
+  expect meaning(each("[1/h]", "[h^-1]")) == "0.0002777778 1/s"
+  expect meaning("[inH2O/100 ft]") == "8.172208 Pa/m"
+  expect meaning("[100 ft^2]") == "9.290304 m^2"
+  expect meaning(each("[cm^0.5]", "[cm^(1/2)]", "[1/cm^(-1/2)]")) == "0.1 m^(1/2)"
+  expect meaning("[in/ft]") == "0.08333333"
+}
+
+test "a worksheet declares units, and base dimensions" {
+  expect meaning("[ton]", "unit ton = 12000 [Btu/h]") == "3516.853 W"
+  expect meaning("[L/s/pair]", "unit person\nunit pair = 2 [person]") == "0.0005 m^3/(s*person)"
+}
+
+test "mistakes in a unit" {
+  expect complaint("[furlong]") == "there's no unit named `furlong`"
+  expect complaint("[degC]") == "there's no unit named `degC`"
+  expect complaint("[m^1/2]") == "this needs parentheses, as in `[m^(1/2)]` or `[m^3/(100 s)]`"
+  expect complaint("[]") == "expected the name of a unit, but found `]`"
+  expect complaint("[N m]") == "expected `]`, but found `m`"
+  expect complaint("[m^(1/0)]") == "division by zero"
+  expect complaint("[0 m]") == "a unit's size can't be zero"
+  expect complaint("[{"(".repeat(300)}m{")".repeat(300)}]")
+    == "this is nested more than 200 levels deep"
+}
+
+test "mistakes in a declaration" {
+  expect complaint("[m]", "unit ft = 0.3 [m]") == "there's already a unit named `ft`"
+  expect complaint("[m]", "unit loop = [loop]") == "there's no unit named `loop`"
+  expect complaint("[m]", "unit length")
+    == "`length` is the name of a dimension, so it can't be a unit"
+}
