@@ -13,6 +13,9 @@ pub fn Stream.is_at_end(self) -> Bool { @position == @tokens.size }
 // Inside a statement there's always a next token, since each statement ends with a `line_end`.
 pub fn Stream.peek(self) -> read Token { @tokens[@position] }
 
+// Looks past the next token. Only do that if none of those that it skips is a `line_end`.
+pub fn Stream.ahead(self, count: Size) -> read Token { @tokens[@position + count] }
+
 pub fn Stream.next(edit self) -> Token {
   @position += 1
   @tokens[@position - 1]
@@ -25,9 +28,7 @@ pub fn Stream.eat(edit self, text: Str) -> Bool {
 }
 
 // Says whether a `/` and a number come next.
-pub fn Stream.is_at_denominator(self) -> Bool {
-  @peek().text == "/" and @tokens[@position + 1].kind == :number
-}
+pub fn Stream.is_at_denominator(self) -> Bool { @peek().text == "/" and @ahead(1).kind == :number }
 
 pub fn Stream.expected(self, what: Str) -> Problem {
   token = @peek()

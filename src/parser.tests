@@ -1,0 +1,66 @@
+fn postfix(body: [Step]) -> Text {
+  body
+    .map(step => match step.action {
+      :literal(literal) => "{literal.value}{dimension.standard_unit(literal.dimension) else ""}"
+      :parameter(index) => "#{index}"
+      :call(name, count) => "{name}/{count}"
+      :apply(operation) => Text(operation.name)
+    })
+    .join(" ")
+}
+
+fn steps_of(expression: Str) -> Text {
+  postfix(parse("f(x, y) = {expression}").definitions["f"].body)
+}
+
+// Returns the text that the problem points to, and its message.
+fn complaint(source: Str) -> Text {
+  _ = parse(source) catch e { return "{source[e.at.start..e.at.end]}: {e.message}" }
+  "accepted"
+}
+
+test "precedence and grouping" {
+  expect steps_of("1 - 2 - 3 * 4 / 5") == "1 2 subtract 3 4 multiply 5 divide subtract"
+  expect steps_of("-x^2") == "#0 2 power negate"
+  expect steps_of("2^3^-y") == "2 3 #1 negate power power"
+  expect steps_of("(1 + 2) * g(a, max(y, 3))") == "1 2 add a/0 #1 3 max g/2 multiply"
+}
+
+test "a literal is converted to SI, and units have names of their own" {
+  expect steps_of("250 [mm] / s") == "1/4m s/0 divide"
+  expect steps_of("x^2 / 2 [m] / 4 [s]") == "#0 2 power 2m divide 4s divide"
+}
+
+test "a request keeps its wording" {
+  [request] = parse("show (a +  # why\n  2) in [mm], [in]").requests else panic("there's one")
+  expect request.label == "(a + 2)"
+  expect request.targets.map(target => target.text) == ["[mm]", "[in]"]
+  expect complaint("show 5 in [mm/m]") == "accepted"
+}
+
+test "a value that could be read in two ways is refused" {
+  expect complaint(each("a = 3/4 [in]", "a = -3/4 [in]", "a = b * 3 / 4 [in]"))
+    == "/: it's unclear whether the unit is above or below this `/`"
+  expect complaint("a = 2 [m]^2")
+    == "^: it's unclear whether this power is of the unit or the whole value"
+}
+
+test "mistakes in an expression" {
+  expect complaint("a = 5 in") == "in: a unit goes in brackets, as in `5 [in]`"
+  expect complaint("a = b [m]") == "[: a unit can only follow a number, as in `x * 1 [m]`"
+  expect complaint("a = 1 +") == ": expected a number, a name or `(`, but found the end of the line"
+  expect complaint("a = 1 b") == "b: expected the end of the line, but found `b`"
+  expect complaint("a = sqrt(1, 2)") == "sqrt: `sqrt` takes 1 argument, but has 2 here"
+  expect complaint("f(x) = x(2)") == "x: `x` isn't a formula. To multiply, write `x * (…)`"
+  expect complaint("a = 1e308 [km]") == "1e308 [km]: this number is too large, or too close to zero"
+  expect complaint("show a in mm")
+    == "mm: expected a unit in brackets, such as `[m]`, but found `mm`"
+  expect complaint("a = {"-".repeat(300)}1") == "-: this is nested more than 200 levels deep"
+}
+
+test "mistakes in a definition" {
+  expect complaint("a = 1\na(x) = 2") == "a: `a` is already defined"
+  expect complaint("f(x, x) = 1") == "x: `x` is already a parameter"
+  expect complaint(each("pi = 3", "f(pi) = 3")) == "pi: `pi` is built in, so choose another name"
+  expect complaint("1 + 2") == "1: expected a definition, `show` or `unit`, but found `1`"
+}
