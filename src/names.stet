@@ -1,0 +1,62 @@
+// Checks that each name refers to a definition, and puts the definitions in an order that works.
+import graph
+import ./problem { Problem }
+import ./sheet { Definition, Sheet, Step, match_arguments }
+
+// Formulas may call one another this deep, which keeps the checker and the evaluator within the
+// stack.
+const max_call_depth = 1000
+
+fn check_uses(sheet: Sheet, body: [Step]) {
+  for step in body {
+    :call(name, count) = step.action else continue
+    definition = sheet.definitions.get(name) else fail Problem(step.at, "`{name}` isn't defined")
+    match_arguments(name, step.at, definition.parameters.size, count)
+  }
+}
+
+fn names_used(definition: Definition) -> List<Text> {
+  definition.body.filter_map(step => if step.action is :call(name, _) { name } else { none })
+}
+
+// Each of the names uses the next, and the last uses the first.
+fn cycle_problem(sheet: Sheet, names: [Text]) -> Problem {
+  closing = sheet.definitions[names[names.size - 1]].body.first_where(
+    step => step.action is :call(name, _) and name == names[0]
+  ) else panic("the last definition of a cycle uses the first")
+  Problem(closing.at, "`{names[0]}` depends on itself", ["{names.join(" -> ")} -> {names[0]}"])
+}
+
+// A named value adds no depth, because it's worked out before anything that uses it.
+fn check_depth(sheet: Sheet, order: [Text]) {
+  var depths = Map<Text, Int>()
+  for name in order {
+    definition = sheet.definitions[name]
+    depth = 1 + (names_used(definition).map(used => depths[used]).max() else 0)
+    is_value = definition.parameters.is_empty()
+    if depth > max_call_depth and not is_value {
+      fail Problem(definition.at, "formulas call one another more than {max_call_depth} deep here")
+    }
+
+    depths[name] = if is_value { 0 } else { depth }
+  }
+}
+
+// Returns the name of every definition, each after all that it uses.
+pub fn resolve(sheet: Sheet) -> List<Text> {
+  var edges = List<(Text, Text)>()
+  for name, definition in sheet.definitions {
+    check_uses(sheet, definition.body)
+    for used in names_used(definition) { edges.push((name, used)) }
+  }
+
+  for request in sheet.requests { check_uses(sheet, request.body) }
+
+  order = match graph.dependency_order(sheet.definitions.keys(), edges) {
+    :sorted(names) => names
+    :cycle(names) => fail cycle_problem(sheet, names)
+  }
+
+  check_depth(sheet, order)
+  order
+}

@@ -1,0 +1,37 @@
+import ./parser
+
+fn outcome(source: Str) -> Text {
+  resolve(parser.parse(source)).join(" ") catch e {
+    (["{e.at.start}: {e.message}"] + e.details).join(": ")
+  }
+}
+
+test "definitions keep their order, except to come before what uses them" {
+  expect outcome("a = 1\nb = f(a)\nc = 2\nf(x) = x * d\nd = 3") == "a d f b c"
+}
+
+test "an unknown name or a wrong number of arguments is refused, even where it's never used" {
+  expect outcome("f(x) = y") == "7: `y` isn't defined"
+  expect outcome("show x\nf(x) = x") == "5: `x` isn't defined"
+  expect outcome("show f\nf(x, y) = x") == "5: `f` takes 2 arguments, but has 0 here"
+  expect outcome("show a(1)\na = 1") == "5: `a` isn't a formula. To multiply, write `a * (…)`"
+}
+
+test "a cycle is spelled out" {
+  expect outcome("a = a") == "4: `a` depends on itself: a -> a"
+  expect outcome("z = a\na = f(1)\nf(x) = b\nb = a")
+    == "28: `a` depends on itself: a -> f -> b -> a"
+}
+
+test "a parameter hides a definition" { expect outcome("a = f(1)\nf(a) = a") == "f a" }
+
+test "calls have a limit on their depth, and named values don't" {
+  var formulas = "f1(x) = x\n", values = "v1 = 1\n"
+  for i in 2..=1001 {
+    formulas.add("f{i}(x) = f{i - 1}(x)\n")
+    values.add("v{i} = v{i - 1}\n")
+  }
+
+  expect outcome(formulas).ends_with("formulas call one another more than 1000 deep here")
+  expect outcome(values).ends_with("v1000 v1001")
+}
