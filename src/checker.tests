@@ -1,0 +1,104 @@
+import ./parser
+
+// Returns the dimension of each result, or else the report.
+fn verdict(source: Str) -> Text {
+  {
+    sheet = parser.parse(source)
+    check(sheet).result_dimensions.map(found => dimension.makeup(found)).join(", ")
+  } catch e {
+    e.report("w", source)
+  }
+}
+
+fn headline(source: Str) -> Text { verdict(source).cut('\n').0 }
+
+test "airflow over speed is an area, and its root is a length" {
+  expect verdict("a = 1200 [cfm] / 5 [m/s]\nshow a\nshow sqrt(4 * a / pi) in [mm], [in]")
+    == "length^2, length"
+}
+
+test "one formula serves different dimensions" {
+  expect verdict("""
+    mean(a, b) = (a + b) / 2
+    spread(a, b) = abs(a - b) / mean(a, b)
+    show mean(1 [m], 2 [in])
+    show mean(1 [cfm], 2 [L/s])
+    show spread(1 [Pa], 2 [psi])
+    """)
+    == "length, length^3/time, dimensionless"
+}
+
+test "fractional powers are exact" {
+  expect verdict("x = 2 [m]\nshow x^(1/3) * cbrt(x) * x^(1 - 2/3) + x") == "length"
+  expect verdict("x = 2 [m]\nshow x^0.1 * x^0.2 + x^0.3") == "length^(3/10)"
+  expect verdict("x = 2 [m]\nshow (x * x)^0.625 / (x + x)^0.25") == "length"
+  expect verdict("show (2 [m])^1e-30") == "length^(1/1000000000000000000000000000000)"
+  expect headline("x = 2 [m]\nshow (x^0.333)^3 + x")
+    == "w:2:18: error: `+` needs two values of the same dimension"
+}
+
+test "an exponent can be named, or passed to a formula" {
+  expect verdict("n = 0.65\nraise(x, e) = x^e\nshow raise(1 [s], n) * raise(1 [s], 2)")
+    == "time^(53/20)"
+}
+
+test "only a plain number can have an exponent that isn't an exact fraction" {
+  exponent = each("pi", "sqrt(2)", "(1 [m] / 2 [m])", "(1/0)", "(1 + 1e-305)", "1 [in^0.5/ft^0.5]")
+  expect verdict("show 2^{exponent}") == "dimensionless"
+  expect headline("show (2 [m])^{exponent}")
+    .starts_with("w:1:13: error: `^` needs a dimensionless base")
+}
+
+test "a mismatch shows the operator, both dimensions and the calls that led there" {
+  expect verdict("""
+    total(a, b) = a + b
+    loss(p, v) = 2 * total(p, v^2)
+    fine = total(1 [m], 2 [m])
+    bad = loss(50 [Pa], 5 [m/s])
+    show bad
+    """)
+    == """
+      w:1:17: error: `+` needs two values of the same dimension
+        1 | total(a, b) = a + b
+          |                 ^
+        left:  mass/(length*time^2) (pressure)
+        right: length^2/time^2
+      w:2:18: in the call total(a: mass/(length*time^2), b: length^2/time^2)
+        2 | loss(p, v) = 2 * total(p, v^2)
+          |                  ^^^^^
+      w:4:7: in the call loss(p: mass/(length*time^2), v: length/time)
+        4 | bad = loss(50 [Pa], 5 [m/s])
+          |       ^^^^
+      """
+}
+
+test "each operation that needs like dimensions refuses others" {
+  name = each("min", "max", "round_up", "round_down")
+  expect headline("show {name}(1 [m], 0)")
+    == "w:1:6: error: `{name}` needs two values of the same dimension"
+  expect headline("show 1 [m] - 1 [s]")
+    == "w:1:12: error: `-` needs two values of the same dimension"
+}
+
+test "logarithms and exponents are of plain numbers" {
+  name = each("ln", "log10", "exp")
+  expect verdict("show {name}(1 [m] / 1 [in])") == "dimensionless"
+  expect headline("show {name}(1 [m])") == "w:1:6: error: `{name}` needs a dimensionless value"
+  expect headline("show 2^(1 [s])") == "w:1:7: error: `^` needs a dimensionless exponent"
+}
+
+test "a result's units have to suit it" {
+  expect verdict("show 1 [cfm] in [L/s], [fpm]") == """
+    w:1:24: error: this result can't be shown in [fpm]
+      1 | show 1 [cfm] in [L/s], [fpm]
+        |                        ^^^^^
+      result: length^3/time (airflow)
+      unit:   length/time (speed)
+    """
+}
+
+test "calls that double at each level are checked quickly" {
+  var source = "show f60(1 [m])\nf0(x) = x\n"
+  for i in 1..=60 { source.add("f{i}(x) = f{i - 1}(x) + f{i - 1}(x)\n") }
+  expect verdict(source) == "length"
+}
