@@ -24,6 +24,14 @@ pub fn Powers.times(self, other: Powers<K>) -> Powers<K> {
 
   var exponents = copy @exponents
   for factor, exponent in other.exponents {
+    invariant every key: K {
+      if other.exponents.has(key) and not _rest.has(key) {
+        is_sum(exponents.get(key) else Ratio.zero(), @exponent(key), other.exponent(key))
+      } else {
+        exponents.get(key) == @exponents.get(key)
+      }
+    }
+
     sum = @exponent(factor).plus(exponent)
     if sum.is_zero() { _ = exponents.swap_remove(factor) } else { exponents[factor] = sum }
   }

@@ -24,7 +24,7 @@ fn prime_factors(number: Nat) -> Powers<Nat> {
     if rest.to_u64() == 1 { break }
     divisor = Nat.from_u64(u64(candidate))
     while rest.div_rem(divisor) is some(division) and division.remainder.is_zero() {
-      factors = factors.times(Powers.of(divisor))
+      factors = factors.times(Powers.of(copy divisor))
       rest = division.quotient
     }
   }
