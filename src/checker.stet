@@ -4,9 +4,10 @@
 import ./dimension { Dimension }
 import ./inference { Constant, Fact }
 import ./names
-import ./problem { Call, Span }
+import ./problem { Call, Problem, Span }
 import ./ratio { Ratio }
-import ./sheet { Literal, Request, Sheet, Step }
+import ./sheet { Literal, Definition, Request, Sheet, Step }
+import ./unknowns { Unknowns }
 
 // A worksheet with no mismatch. Only `check` can make one, and the evaluator takes nothing else.
 pub check Checked {
@@ -22,6 +23,7 @@ type CallKey = (Text, List<(List<(Text, Ratio)>, Constant)>)
 type Walk {
   sheet: read Sheet,
   values: read Map<Text, Fact>,
+  unknowns: Unknowns = Unknowns(),
   // Without this, nested calls could take exponential time.
   finished_calls: Map<CallKey, Fact> = Map(),
 }
@@ -43,7 +45,7 @@ fn Walk.follow(edit self, body: [Step], arguments: [Fact]) -> Fact {
       :parameter(index) => arguments[index]
       :call(name, 0) => @values[name]
       :call(name, _) => @call(name, step.at, operands)
-      :apply(operation) => inference.infer(operation, step.at, operands)
+      :apply(operation) => inference.infer(edit @unknowns, operation, step.at, operands)
     })
   }
 
@@ -55,17 +57,19 @@ fn Walk.call(edit self, name: Str, at: Span, arguments: [Fact]) -> Fact {
   if @finished_calls.get(key) is some(fact) { return fact }
 
   formula = @sheet.definitions[name]
+  unknown_count = @unknowns.names.size
   result = @follow(formula.body, arguments) catch e {
-    fail e.inside(Call { at, text: call_text(name, formula.parameters, arguments) })
+    fail e.inside(Call { at, text: @call_text(name, formula.parameters, arguments) })
   }
 
-  @finished_calls[key] = result
+  // A new unknown stands for a power with a pending exponent, which may differ at the next call.
+  if @unknowns.names.size == unknown_count { @finished_calls[key] = result }
   result
 }
 
-fn call_text(name: Str, parameters: [Text], arguments: [Fact]) -> Text {
+fn Walk.call_text(self, name: Str, parameters: [Text], arguments: [Fact]) -> Text {
   given = List.filled_by(parameters.size, i => {
-    "{parameters[i]}: {dimension.makeup(arguments[i].dimension)}"
+    "{parameters[i]}: {dimension.makeup(@unknowns.resolve(arguments[i].dimension))}"
   })
 
   "{name}({given.join(", ")})"
@@ -75,6 +79,7 @@ fn Walk.check_request(edit self, request: Request) -> Dimension {
   found = @follow(request.body, []).dimension
   for target in request.targets {
     inference.require_same(
+      edit @unknowns,
       target.at,
       "this result can't be shown in {target.text}",
       ("result", found),
@@ -83,6 +88,17 @@ fn Walk.check_request(edit self, request: Request) -> Dimension {
   }
 
   found
+}
+
+// Finds a mismatch that no arguments could avoid, so that a formula with no calls is checked too.
+fn Walk.check_formula(edit self, name: Str, formula: Definition) {
+  arguments = formula.parameters.map(parameter => {
+    Fact { dimension: @unknowns.add("dim({parameter})"), constant: :pending }
+  })
+
+  _ = @follow(formula.body, arguments) catch e {
+    fail Problem { ..e, details: e.details + ["No arguments could make `{name}` work."] }
+  }
 }
 
 // Fails with the first problem that it finds.
@@ -101,6 +117,14 @@ pub fn check(sheet: Sheet) -> Checked {
     var walk = Walk { sheet, values }
     walk.check_request(request)
   })
+
+  // This comes last, since a mismatch is easier to read with the dimensions of a real call.
+  for name in order {
+    formula = sheet.definitions[name]
+    if formula.parameters.is_empty() { continue }
+    var walk = Walk { sheet, values }
+    walk.check_formula(name, formula)
+  }
 
   Checked { sheet, order, result_dimensions }
 }

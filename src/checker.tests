@@ -102,3 +102,34 @@ test "calls that double at each level are checked quickly" {
   for i in 1..=60 { source.add("f{i}(x) = f{i - 1}(x) + f{i - 1}(x)\n") }
   expect verdict(source) == "length"
 }
+
+test "a formula that could never work is refused, even with no call" {
+  expect verdict("total(a, b) = a + b\ngrow(x) = total(x, x * 1 [m])") == """
+    w:1:17: error: `+` needs two values of the same dimension
+      1 | total(a, b) = a + b
+        |                 ^
+      left:  dim(x)
+      right: length*dim(x)
+      No arguments could make `grow` work.
+    w:2:11: in the call total(a: dim(x), b: length*dim(x))
+      2 | grow(x) = total(x, x * 1 [m])
+        |           ^^^^^
+    """
+  expect headline("f(x) = (x + 1 [m]) * (x - 1 [s])").starts_with("w:1:25: error: `-`")
+  expect headline("f(x, y) = ln(x / y) * (x + 1 [m]) * max(y, 1 [s])")
+    .starts_with("w:1:37: error: `max`")
+}
+
+test "if such a formula is called, the report has the call" {
+  expect verdict("grow(x) = x + x * 1 [m]\nshow grow(1 [s])").contains("in the call grow(x: time)")
+}
+
+test "a formula that some arguments suit is accepted" {
+  expect verdict("f(x) = x + x^2\ng(x) = x^2 + 1 [m]\nh(x, n) = x^n + 1 [m]") == ""
+  expect verdict("""
+    raise(x, n) = x^n
+    f(x, a, b) = raise(x, a) + raise(x, b) * 1 [m]
+    show f(1 [m], 3, 2)
+    """)
+    == "length^3"
+}

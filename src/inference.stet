@@ -4,80 +4,112 @@ import ./numbers
 import ./operations { Operation }
 import ./problem { Problem, Span }
 import ./ratio { Ratio }
+import ./unknowns { Unknowns }
 
 // What's known of an expression's value. It matters only if that's used as an exponent.
-pub type Constant = exact(Ratio) | inexact
+pub type Constant =
+  | exact(Ratio)
+  | inexact
+  | pending  // It depends on a parameter of a formula that's being checked without a call.
 
 // What the checker knows about an expression.
 pub data Fact { dimension: Dimension, constant: Constant }
 
-fn mismatch(at: Span, message: Str, first: (Str, Dimension), second: (Str, Dimension)) -> Problem {
+// A dimension, and what to call it in a report.
+type Side = (Str, Dimension)
+
+fn mismatch(unknowns: Unknowns, at: Span, message: Str, first: Side, second: Side) -> Problem {
   width = max(first.0.size, second.0.size) + 1
-  details = [first, second].map(((role, found)) => "{"{role}:".pad_end(width)} {describe(found)}")
+  details = [first, second].map(((role, found)) => {
+    "{"{role}:".pad_end(width)} {describe(unknowns.resolve(found))}"
+  })
+
   Problem(at, message, details)
 }
 
-// Fails unless the two dimensions are the same. Each comes with its role, for the report.
-pub fn require_same(at: Span, message: Str, first: (Str, Dimension), second: (Str, Dimension)) {
-  if first.1 != second.1 { fail mismatch(at, message, first, second) }
+// Fails unless the two dimensions are the same, or can be made so.
+pub fn require_same(edit unknowns: Unknowns, at: Span, message: Str, first: Side, second: Side) {
+  claim unknowns.names == (old unknowns).names
+  claim if unknowns.names.is_empty() { succeeds == (first.1 == second.1) }
+
+  if not unknowns.equate(first.1, second.1) { fail mismatch(unknowns, at, message, first, second) }
 }
 
-fn power_dimension(at: Span, base: Dimension, exponent: Fact) -> Dimension {
-  require_same(
+fn require_plain(edit unknowns: Unknowns, at: Span, message: Str, side: Side) {
+  require_same(edit unknowns, at, message, side, ("needed", dimensionless()))
+}
+
+fn power_dimension(
+  edit unknowns: Unknowns,
+  at: Span,
+  base: Dimension,
+  exponent: Fact,
+) -> Dimension {
+  require_plain(
+    edit unknowns,
     at,
     "`^` needs a dimensionless exponent",
     ("exponent", exponent.dimension),
-    ("needed", dimensionless()),
   )
   match exponent.constant {
     :exact(power) => base.pow(power)
     :inexact => {
-      require_same(
-        at,
-        "`^` needs a dimensionless base, unless its exponent is an exact fraction such as 0.65 or (1/3)",
-        ("base", base),
-        ("needed", dimensionless()),
-      )
+      message = "`^` needs a dimensionless base, unless the exponent is an exact fraction like 0.65 or (1/3)"
+      require_plain(edit unknowns, at, message, ("base", base))
       dimensionless()
     }
+    :pending if unknowns.resolve(base).is_one() => dimensionless()
+    :pending => unknowns.add("?{unknowns.names.count(name => name.starts_with("?")) + 1}")
   }
 }
 
-fn result_dimension(operation: Operation, at: Span, operands: [Fact]) -> Dimension {
+fn result_dimension(
+  edit unknowns: Unknowns,
+  operation: Operation,
+  at: Span,
+  operands: [Fact],
+) -> Dimension {
   require operands.size == operation.operand_count
+
+  // Whenever the dimensions are known, a sum or a comparison passes just if they're the same.
+  claim if (old unknowns).names.is_empty()
+      and operation is :add | :subtract | :min | :max | :round_up | :round_down {
+    succeeds == (operands[0].dimension == operands[1].dimension)
+  }
 
   first = operands[0].dimension
   match operation.rule {
     :keeps => first
     :alike => {
       message = "`{operation.spelling}` needs two values of the same dimension"
-      require_same(at, message, ("left", first), ("right", operands[1].dimension))
+      require_same(edit unknowns, at, message, ("left", first), ("right", operands[1].dimension))
       first
     }
     :product => first.times(operands[1].dimension)
     :quotient => first.divided_by(operands[1].dimension)
-    :power => power_dimension(at, first, operands[1])
+    :power => power_dimension(edit unknowns, at, first, operands[1])
     :square_root => first.pow(Ratio(1, 2))
     :cube_root => first.pow(Ratio(1, 3))
     :plain_number => {
       message = "`{operation.spelling}` needs a dimensionless value"
-      require_same(at, message, ("given", first), ("needed", dimensionless()))
+      require_plain(edit unknowns, at, message, ("given", first))
       dimensionless()
     }
   }
 }
 
 fn result_constant(operation: Operation, operands: [Fact]) -> Constant {
+  if operands.any(fact => fact.constant is :inexact) { return :inexact }
   known = operands.filter_map(fact => if fact.constant is :exact(number) { number } else { none })
-  if known.size < operands.size { return :inexact }
+  if known.size < operands.size { return :pending }
   number = operation.exact(known) else return :inexact
   if numbers.is_kept_exactly(number) { :exact(number) } else { :inexact }
 }
 
 // Fails with a problem at `at` if the operands don't suit the operation.
-pub fn infer(operation: Operation, at: Span, operands: [Fact]) -> Fact {
+pub fn infer(edit unknowns: Unknowns, operation: Operation, at: Span, operands: [Fact]) -> Fact {
   Fact {
-    dimension: result_dimension(operation, at, operands),
+    dimension: result_dimension(edit unknowns, operation, at, operands),
     constant: result_constant(operation, operands),
   }
 }
