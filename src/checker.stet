@@ -9,10 +9,14 @@ import ./ratio { Ratio }
 import ./sheet { Literal, Definition, Request, Sheet, Step }
 import ./unknowns { Unknowns }
 
+// What a definition needs and gives. A formula's is in terms of its parameters, as in `dim(x)^2`.
+pub data Signature { parameters: List<Dimension>, result: Dimension }
+
 // A worksheet with no mismatch. Only `check` can make one, and the evaluator takes nothing else.
 pub check Checked {
   pub sheet: read Sheet,
-  pub order: List<Text>,                   // Each definition comes after those that it uses.
+  pub order: List<Text>,  // Each definition comes after those that it uses.
+  pub signatures: Map<Text, Signature>,
   pub result_dimensions: List<Dimension>,  // There's one for each request.
 }
 
@@ -90,26 +94,34 @@ fn Walk.check_request(edit self, request: Request) -> Dimension {
   found
 }
 
+pub fn unknown_name(parameter: Str) -> Text { "dim({parameter})" }
+
 // Finds a mismatch that no arguments could avoid, so that a formula with no calls is checked too.
-fn Walk.check_formula(edit self, name: Str, formula: Definition) {
+fn Walk.check_formula(edit self, name: Str, formula: Definition) -> Signature {
   arguments = formula.parameters.map(parameter => {
-    Fact { dimension: @unknowns.add("dim({parameter})"), constant: :pending }
+    Fact { dimension: @unknowns.add(unknown_name(parameter)), constant: :pending }
   })
 
-  _ = @follow(formula.body, arguments) catch e {
+  result = @follow(formula.body, arguments) catch e {
     fail Problem { ..e, details: e.details + ["No arguments could make `{name}` work."] }
+  }
+
+  Signature {
+    parameters: arguments.map(argument => @unknowns.resolve(argument.dimension)),
+    result: @unknowns.resolve(result.dimension),
   }
 }
 
 // Fails with the first problem that it finds.
 pub fn check(sheet: Sheet) -> Checked {
   order = names.resolve(sheet)
-  var values = Map<Text, Fact>()
+  var values = Map<Text, Fact>(), signatures = Map<Text, Signature>()
   for name in order {
     definition = sheet.definitions[name]
     if not definition.parameters.is_empty() { continue }
     var walk = Walk { sheet, values }
     fact = walk.follow(definition.body, [])
+    signatures[name] = Signature { parameters: [], result: fact.dimension }
     values[name] = fact
   }
 
@@ -123,8 +135,8 @@ pub fn check(sheet: Sheet) -> Checked {
     formula = sheet.definitions[name]
     if formula.parameters.is_empty() { continue }
     var walk = Walk { sheet, values }
-    walk.check_formula(name, formula)
+    signatures[name] = walk.check_formula(name, formula)
   }
 
-  Checked { sheet, order, result_dimensions }
+  Checked { sheet, order, signatures, result_dimensions }
 }

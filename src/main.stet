@@ -6,6 +6,7 @@ import ./evaluator
 import ./numbers { Digits }
 import ./operations
 import ./parser
+import ./summary
 
 // Nothing is calculated, and no result is printed, unless the whole worksheet passed the check.
 claim before operations.Operation.calculate(_, _) { checker.check returned _ }
@@ -14,13 +15,20 @@ claim before io.write_stdout(_) { checker.check returned _ }
 // Checks the dimensions in a worksheet, and then prints its results.
 data Options {
   file: cli.FileOrDash,  // the worksheet, or - for standard input
+  check: Bool,           // calculate nothing, and list the dimensions that were inferred
   digits: Digits = 6,    // print N significant digits, from 1 to 15
 }
 
 Options is cli.Cli { file as "FILE" }
 
 fn results(source: Str, options: Options) -> Text {
-  evaluator.evaluate(checker.check(parser.parse(source)), options.digits)
+  sheet = parser.parse(source)
+  checked = checker.check(sheet)
+  if options.check {
+    summary.list_dimensions(checked)
+  } else {
+    evaluator.evaluate(checked, options.digits)
+  }
 }
 
 fn main() -> u8 {

@@ -14,6 +14,14 @@ test "a worksheet comes from a file or from standard input" with scenarios {
   })
 }
 
+test "--check lists dimensions, and calculates nothing" with scenarios {
+  with_tool(() => {
+    expect run_command("--check -", input: "a = 1 [m] / 0")
+      == CommandResult { stdout: "a: length\n" }
+    expect run_command("--check -", input: "a = 1 [m] + 0").exit_code == 1
+  })
+}
+
 test "a mistake gives exit code 1, and no results at all" with scenarios {
   with_tool(() => {
     expect run_command("-", input: "show 1\nshow 1 [m] + 2") == CommandResult {
