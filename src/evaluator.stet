@@ -5,7 +5,6 @@ import ./numbers { Digits }
 import ./problem { Call, Problem, Span }
 import ./ratio { Ratio }
 import ./sheet { Request, Sheet, Step }
-import ./stream
 
 // The calculation of one definition or request.
 type Calculation {
@@ -65,7 +64,7 @@ fn result_text(request: Request, value: Ratio, measures: Dimension, digits: Digi
 
   request.targets
     .map(target => {
-      number = target.unit.from_si(value) else fail stream.out_of_range(target.at)
+      number = target.unit.from_si(value) else fail Problem(target.at, numbers.out_of_range)
       "{numbers.format(number, digits)} {target.text}"
     })
     .join(" = ")

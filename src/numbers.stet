@@ -7,6 +7,8 @@ import ./ratio { Ratio }
 // A fraction whose parts are no longer than this is well inside a float's range.
 pub const max_exact_bits = 1000
 
+pub const out_of_range = "this number is too large, or too close to zero"
+
 pub type Digits = Int where 1 <= it <= 15
 
 pub fn is_kept_exactly(number: Ratio) -> Bool { number.bit_length() <= max_exact_bits }

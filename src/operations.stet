@@ -36,7 +36,7 @@ pub table Fault    | message: Str {
   negative_root    | "a negative number has no square root or fractional power"
   bad_logarithm    | "a logarithm needs a number above zero"
   bad_step         | "the step to round to has to be above zero"
-  out_of_range     | "this number is too large, or too close to zero"
+  out_of_range     | numbers.out_of_range
 }
 
 pub fn built_in(name: Str) -> Operation? {

@@ -7,6 +7,7 @@
 //     operand   = number [unit] | name ["(" sum,+ ")"] | "(" sum ")"
 import math
 import ./dimension
+import ./numbers
 import ./operations { Operation }
 import ./problem { Problem, Span }
 import ./ratio { Ratio }
@@ -186,7 +187,7 @@ fn Parser.read_literal(edit self) {
   }
 
   at = @input.span_since(first)
-  value = unit.to_si(number) else fail stream.out_of_range(at)
+  value = unit.to_si(number) else fail Problem(at, numbers.out_of_range)
   is_exact = unit.is_exact() and unit.worth()?.times(number) == value
   @steps.push(Step { action: :literal(Literal { value, dimension: unit.dimension, is_exact }), at })
 }

@@ -48,7 +48,7 @@ pub fn Stream.name(edit self, what: Str) -> Token {
 pub fn Stream.number(edit self) -> Ratio {
   if @peek().kind != :number { fail @expected("a number") }
   token = @next()
-  numbers.parse(token.text) else fail out_of_range(token.at)
+  numbers.parse(token.text) else fail Problem(token.at, numbers.out_of_range)
 }
 
 pub fn Stream.end_statement(edit self) {
@@ -70,8 +70,4 @@ pub fn Stream.text_since(self, first: Size) -> Text {
   }
 
   text
-}
-
-pub fn out_of_range(at: Span) -> Problem {
-  Problem(at, "this number is too large, or too close to zero")
 }
