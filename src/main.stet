@@ -16,7 +16,7 @@ claim before io.write_stdout(_) { checker.check returned _ }
 data Options {
   file: cli.FileOrDash,  // the worksheet, or - for standard input
   check: Bool,           // calculate nothing, and list the dimensions that were inferred
-  digits: Digits = 6,    // print N significant digits, from 1 to 15
+  digits: Digits = 6,    // print N significant digits
 }
 
 Options is cli.Cli { file as "FILE" }

@@ -62,3 +62,23 @@ test "lost output gives exit code 3" with scenarios {
     expect process.wait_for_exit(1m) == 3
   })
 }
+
+const office: [u8] = embed "../examples/office.air"
+
+// These results were also worked out separately, with plain floats.
+test "the office example" with scenarios {
+  with_tool(() => {
+    write_file("office.air", office)
+    expect run_command("office.air").stdout == """
+      flow = 1197.55 [cfm] = 565.182 [L/s]
+      needed = 376.372 [mm] = 14.8178 [in]
+      chosen = 400 [mm]
+      speed = 4.49757 [m/s] = 885.349 [fpm]
+      friction_rate(speed, chosen) = 0.562635 [Pa/m] = 0.0688474 [inH2O/100 ft]
+      loss = 44.1627 [Pa] = 0.177297 [inH2O]
+      flow * loss / 0.6 = 41.5999 [W]
+      equivalent_diameter(20 [in], 300 [mm]) = 423.113 [mm]
+
+      """
+  })
+}
