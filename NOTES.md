@@ -16,3 +16,25 @@
    cube root.
 6. I never get a made-up number. A calculation with no answer, such as a division by zero, stops the
    run and says where.
+
+## Other rules
+- Only the first mistake is reported. Syntax comes first, then names, then the dimensions of values,
+  of `show` lines and of formulas on their own, and then calculation.
+- A formula that no arguments could suit is refused even if nothing calls it. A power whose exponent
+  is a parameter is checked in full only at a call.
+- Every named value is calculated, whether or not it's shown. If one has no answer, no result is
+  printed.
+- Zero needs its unit, as in `max(x, 0 [Pa])`.
+- `3/4 [in]`, `2 [m]^2` and `[m^1/2]` could each be read in two ways, so they're refused.
+- A parameter hides a value or a formula of the same name. Nothing may be defined twice, and a
+  built-in name or unit can't be redefined.
+- Arithmetic is on exact fractions. Roots, fractional powers, logarithms, `exp` and `pi` have a
+  64-bit float's precision, and so does a fraction with a part longer than 1,000 bits, which then no
+  longer counts as an exact exponent.
+- A nonzero value outside a float's normal range, about 1e-308 to 1e308 in SI, is an error. So is a
+  unit whose exact size takes more than 100,000 bits to write.
+- A negative number has no fractional power, though `cbrt` accepts one. `0^0` is 1, and `-2^2` is -4.
+- `round_up` and `round_down` treat a value as a whole number of steps if it differs from one by less
+  than a trillionth of itself. The step has to be above zero.
+- Expressions may nest 200 deep, and formulas may call one another 1,000 deep, so that a deeper one
+  gets a message and not a stack overflow.
