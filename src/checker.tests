@@ -49,6 +49,12 @@ test "only a plain number can have an exponent that isn't an exact fraction" {
     .starts_with("w:1:13: error: `^` needs a dimensionless base")
 }
 
+test "an exponent stops being exact once a part of it is longer than 1,000 bits" {
+  expect verdict("show (2 [m])^(2^999 / 2^998)") == "length^2"
+  expect headline("show (2 [m])^(2^1000 / 2^999)")
+    .starts_with("w:1:13: error: `^` needs a dimensionless base")
+}
+
 test "a mismatch shows the operator, both dimensions and the calls that led there" {
   expect verdict("""
     total(a, b) = a + b
@@ -97,6 +103,20 @@ test "a result's units have to suit it" {
     """
 }
 
+test "every unit that's asked for is compared with the result, wherever it is in the list" {
+  var targets: List<Text> = ["[L/s]", "[m^3/h]", "[cfm]", "[gal/min]"]
+  targets.insert(each(0..=4), "[fpm]")
+  expect headline("show 1 [cfm] in {targets.join(", ")}")
+    .ends_with("error: this result can't be shown in [fpm]")
+}
+
+test "a finished call is reused only for the same formula, dimensions and exponents" {
+  formulas = "f(a, b) = a * b\ng(a, b) = a / b\nraise(x, n) = x^n\n"
+  expect verdict(formulas + "show f(1 [m], 1 [s]) * f(1 [m], 1 [kg])") == "mass*length^2*time"
+  expect verdict(formulas + "show f(1 [m], 1 [s]) * g(1 [m], 1 [s])") == "length^2"
+  expect verdict(formulas + "show raise(1 [m], 2) * raise(1 [m], 3)") == "length^5"
+}
+
 test "calls that double at each level are checked quickly" {
   var source = "show f60(1 [m])\nf0(x) = x\n"
   for i in 1..=60 { source.add("f{i}(x) = f{i - 1}(x) + f{i - 1}(x)\n") }
@@ -132,4 +152,12 @@ test "a formula that some arguments suit is accepted" {
     show f(1 [m], 3, 2)
     """)
     == "length^3"
+}
+
+test "two calls that pass different unknown exponents needn't have the same dimension" {
+  expect verdict("raise(x, n) = x^n\nf(x, a) = raise(x, a + 1) + raise(x, a) * 1 [m]") == ""
+}
+
+test "any power of a plain number is plain, even with no call" {
+  expect headline("f(n) = 2^n + 1 [m]").starts_with("w:1:12: error: `+`")
 }

@@ -56,6 +56,26 @@ test "calls that double at each level are calculated quickly" {
   expect outcome(source) == "f60(1) = 1.15292e+18"
 }
 
+test "a finished call is reused only for the same formula and all the same arguments" {
+  expect outcome("f(a, b) = a * b\nshow f(2, 3) + f(2, 5)") == "f(2, 3) + f(2, 5) = 16"
+  expect outcome("f(a, b) = a * b\nshow f(3, 2) + f(5, 2)") == "f(3, 2) + f(5, 2) = 16"
+  expect outcome("f(a, b) = a - b\nshow f(3, 2) * f(2, 3)") == "f(3, 2) * f(2, 3) = -1"
+  expect outcome("f(x) = 2 * x\ng(x) = 3 * x\nshow f(1) + g(1)") == "f(1) + g(1) = 5"
+}
+
+test "a formula can pass on an exponent that it has worked out" {
+  expect outcome("""
+    raise(x, n) = x^n
+    f(x, a) = raise(x, a + 1) + raise(x, a) * 1 [m]
+    show f(1 [m], 2)
+    """)
+    == "f(1 [m], 2) = 2 [m^3]"
+}
+
+test "a size that's a millionth of an inch over is rounded up" {
+  expect outcome("d = round_up(12.000001 [in], 1 [in])\nshow d in [in]") == "d = 13 [in]"
+}
+
 // The rest compares generated worksheets with a plain model, which calls none of the program.
 
 // Each spelling in a row is the same quantity.

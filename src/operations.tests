@@ -39,6 +39,15 @@ test "rounding to a step" {
   expect result(:round_down, "-70 50") == "-100"
 }
 
+test "rounding forgives less than a trillionth of the value, and no more" {
+  expect result(:round_up, "1.000000000001 1") == "1"
+  expect result(:round_up, "1.000000000001001 1") == "2"
+  expect result(:round_down, "0.999999999999001 1") == "1"
+  expect result(:round_down, "0.999999999999 1") == "0"
+  expect result(:round_up, "1000.0000000009 1") == "1000"
+  expect result(:round_up, "1000.0000000011 1") == "1001"
+}
+
 test "a calculation with no answer fails" {
   expect result(:divide, "1 0") fails :division_by_zero
   expect result(:power, each("0 -1", "0 -0.5")) fails :division_by_zero

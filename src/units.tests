@@ -37,3 +37,8 @@ test "an absurd power of a unit is out of range" {
   expect meters(3).pow(Ratio(each(1000, -1000, Int.max_value(), Int.min_value()))).to_si(Ratio(1))
     is none
 }
+
+test "a unit's size may take 100,000 bits in all" {
+  expect meters(2, 3).pow(Ratio(25_000)).worth() is not none
+  expect meters(2, 3).pow(Ratio(25_001)).worth() is none
+}
