@@ -1,10 +1,27 @@
 // Exact fractions of any size. They hold both the exponents of dimensions and the worksheet's
 // values.
 import big { Integer }
+import ./divisors { are_coprime }
 
 // A fraction is always in lowest terms, so `==` compares values.
 pub type Ratio { pub readonly top: Integer, pub readonly bottom: Integer }
   claim @bottom.value() > 0
+  claim are_coprime(@top.value(), @bottom.value())
+
+pub proof fn equal_just_if_worth_the_same(a: Ratio, b: Ratio) {
+  claim (a == b) == is_worth(a, b.top.value(), b.bottom.value())
+
+  a.top.equals_by_value(b.top)
+  a.bottom.equals_by_value(b.bottom)
+  if is_worth(a, b.top.value(), b.bottom.value()) {
+    divisors.lowest_terms_are_unique(
+      a.top.value(),
+      a.bottom.value(),
+      b.top.value(),
+      b.bottom.value(),
+    )
+  }
+}
 
 pub Ratio is Shown {
   fn text(self) -> Text {
@@ -37,17 +54,21 @@ fn divide_evenly(number: Integer, factor: Integer) -> Integer {
   division.quotient
 }
 
-fn reduced(top: Integer, bottom: Integer) -> Ratio {
+fn reduced(take top: Integer, take bottom: Integer) -> Ratio {
   proved require bottom.value() > 0
   claim is_worth(result, top.value(), bottom.value())
 
-  factor = top.magnitude.gcd(bottom.magnitude).to_integer()
-  Ratio { top: divide_evenly(top, factor), bottom: divide_evenly(bottom, factor) }
+  factor = divisors.gcd(top, bottom)
+  if factor.to_int() == 1 { return Ratio { top, bottom } }
+  (least_top, least_bottom) = (divide_evenly(top, factor), divide_evenly(bottom, factor))
+  proof divisors.dividing_leaves_coprime(least_top.value(), least_bottom.value(), factor.value())
+  Ratio { top: least_top, bottom: least_bottom }
 }
 
 pub fn Ratio.zero() -> Ratio { Ratio.of_integer(Integer.from_int(0)) }
 
 pub fn Ratio.of_integer(take number: Integer) -> Ratio {
+  proof divisors.one_is_coprime(number.value())
   Ratio { top: number, bottom: Integer.from_int(1) }
 }
 
@@ -70,10 +91,13 @@ pub fn Ratio.bit_length(self) -> Int {
 pub fn Ratio.negated(self) -> Ratio {
   claim is_worth(result, -@top.value(), @bottom.value())
 
+  proof divisors.coprime_in_any_order_or_sign(@top.value(), @bottom.value())
   Ratio { top: @top.neg(), bottom: @bottom }
 }
 
-pub fn Ratio.abs(self) -> Ratio { Ratio { top: @top.abs(), bottom: @bottom } }
+pub fn Ratio.abs(self) -> Ratio {
+  if @is_negative() { @negated() } else { self }
+}
 
 pub fn Ratio.plus(self, other: Ratio) -> Ratio {
   claim is_sum(result, self, other)
@@ -100,6 +124,7 @@ pub fn Ratio.times(self, other: Ratio) -> Ratio {
 // Returns none for zero.
 pub fn Ratio.inverse(self) -> Ratio? {
   if @is_zero() { return none }
+  proof divisors.coprime_in_any_order_or_sign(@top.value(), @bottom.value())
   Ratio { top: if @is_negative() { @bottom.neg() } else { @bottom }, bottom: @top.abs() }
 }
 
@@ -129,6 +154,7 @@ pub fn Ratio.to_int(self) -> Int? {
 pub fn Ratio.pow(self, exponent: Int) -> Ratio? {
   base = if exponent < 0 { try @inverse() } else { self }
   count = exponent.abs()
+  proof divisors.powers_are_coprime(base.top.value(), base.bottom.value(), count)
   Ratio { top: base.top.pow(count), bottom: base.bottom.pow(count) }
 }
 
