@@ -169,6 +169,15 @@ pub proof fn coprime_in_any_order_or_sign(a: Int, b: Int) {
   }
 }
 
+pub proof fn adding_a_multiple_leaves_coprime(a: Int, b: Int, count: Int) {
+  require are_coprime(a, b)
+  claim are_coprime(count * a + b, a)
+
+  combines(count * a + b, a, Weights { x: 0, y: 1 })
+  combines(count * a + b, a, Weights { x: 1, y: -count })
+  combinations_combine(a, b, count * a + b, a, 1)
+}
+
 pub proof fn one_is_coprime(n: Int) {
   claim are_coprime(n, 1) and are_coprime(1, n)
 

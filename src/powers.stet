@@ -1,13 +1,40 @@
 // A product of factors, each raised to an exact power, such as length^3 * time^-1.
-import ./ratio { Ratio, is_product, is_sum }
+import ./fractions { Fraction, whole }
+import ./ratio { Ratio }
 
 // No exponent is zero, so equal products are `==`.
 pub type Powers<K: Key + Copy + Owned> { pub readonly exponents: Map<K, Ratio> }
   claim every _, exponent in @exponents { not exponent.is_zero() }
 
-pub fn Powers.one<K: Key + Copy + Owned>() -> Powers<K> { Powers { exponents: Map() } }
+// The exponent of `factor`, for claims.
+pub spec fn Powers.degree(self, factor: K) -> Fraction {
+  if @exponents.get(factor) is some(exponent) { exponent.value() } else { whole(0) }
+}
+
+pub proof fn Powers.equal_just_if_every_degree_is(self, other: Powers<K>) {
+  claim (self == other) == every factor: K { @degree(factor) == other.degree(factor) }
+
+  prove every factor: K {
+    (@exponents.get(factor) == other.exponents.get(factor))
+      == (@degree(factor) == other.degree(factor))
+  } by {
+    if @exponents.get(factor) is some(mine) and other.exponents.get(factor) is some(theirs) {
+      ratio.equal_just_if_worth_the_same(mine, theirs)
+    }
+  }
+}
+
+pub fn Powers.one<K: Key + Copy + Owned>() -> Powers<K> {
+  claim every factor: K { result.degree(factor) == whole(0) }
+
+  Powers { exponents: Map() }
+}
 
 pub fn Powers.of<K: Key + Copy + Owned>(take factor: K) -> Powers<K> {
+  claim every other: K {
+    result.degree(other) == whole(if other == factor { 1 } else { 0 })
+  }
+
   var exponents = Map<K, Ratio>()
   exponents[factor] = Ratio(1)
   Powers { exponents }
@@ -15,18 +42,22 @@ pub fn Powers.of<K: Key + Copy + Owned>(take factor: K) -> Powers<K> {
 
 pub fn Powers.is_one(self) -> Bool { @exponents.is_empty() }
 
-pub fn Powers.exponent(self, factor: K) -> Ratio { @exponents.get(factor) else Ratio.zero() }
+pub fn Powers.exponent(self, factor: K) -> Ratio {
+  claim result.value() == @degree(factor)
+
+  @exponents.get(factor) else Ratio.zero()
+}
 
 pub fn Powers.times(self, other: Powers<K>) -> Powers<K> {
   claim every factor: K {
-    is_sum(result.exponent(factor), @exponent(factor), other.exponent(factor))
+    result.degree(factor) == @degree(factor).plus(other.degree(factor))
   }
 
   var exponents = copy @exponents
   for factor, exponent in other.exponents {
     invariant every key: K {
       if other.exponents.has(key) and not _rest.has(key) {
-        is_sum(exponents.get(key) else Ratio.zero(), @exponent(key), other.exponent(key))
+        (exponents.get(key)?.value() else whole(0)) == @degree(key).plus(other.degree(key))
       } else {
         exponents.get(key) == @exponents.get(key)
       }
@@ -41,16 +72,16 @@ pub fn Powers.times(self, other: Powers<K>) -> Powers<K> {
 
 pub fn Powers.pow(self, power: Ratio) -> Powers<K> {
   claim every factor: K {
-    is_product(result.exponent(factor), @exponent(factor), power)
+    result.degree(factor) == @degree(factor).times(power.value())
   }
 
   var exponents = Map<K, Ratio>()
   for factor, exponent in @exponents {
     invariant every key: K {
-      if exponents.get(key) is some(done) {
-        @exponents.has(key) and not _rest.has(key) and is_product(done, @exponent(key), power)
+      if @exponents.has(key) and not _rest.has(key) {
+        (exponents.get(key)?.value() else whole(0)) == @degree(key).times(power.value())
       } else {
-        _rest.has(key) or not @exponents.has(key) or power.is_zero()
+        not exponents.has(key)
       }
     }
 
@@ -61,4 +92,10 @@ pub fn Powers.pow(self, power: Ratio) -> Powers<K> {
   Powers { exponents }
 }
 
-pub fn Powers.divided_by(self, other: Powers<K>) -> Powers<K> { @times(other.pow(Ratio(-1))) }
+pub fn Powers.divided_by(self, other: Powers<K>) -> Powers<K> {
+  claim every factor: K {
+    result.degree(factor) == @degree(factor).minus(other.degree(factor))
+  }
+
+  @times(other.pow(Ratio(-1)))
+}

@@ -2,14 +2,31 @@
 // values.
 import big { Integer }
 import ./divisors { are_coprime }
+import ./fractions { Fraction, fraction, whole }
 
 // A fraction is always in lowest terms, so `==` compares values.
 pub type Ratio { pub readonly top: Integer, pub readonly bottom: Integer }
   claim @bottom.value() > 0
   claim are_coprime(@top.value(), @bottom.value())
 
+pub spec fn Ratio.value(self) -> Fraction {
+  opaque
+
+  claim result.top == @top.value() and result.bottom == @bottom.value()
+  claim (result == whole(0)) == (@top.value() == 0)
+
+  found = fraction(@top.value(), @bottom.value())
+  proof divisors.lowest_terms_are_unique(found.top, found.bottom, @top.value(), @bottom.value())
+  proof if found.top == 0 {
+    divisors.lowest_terms_are_unique(0, found.bottom, whole(0).top, whole(0).bottom)
+  }
+
+  found
+}
+
 pub proof fn equal_just_if_worth_the_same(a: Ratio, b: Ratio) {
   claim (a == b) == is_worth(a, b.top.value(), b.bottom.value())
+  claim (a == b) == (a.value() == b.value())
 
   a.top.equals_by_value(b.top)
   a.bottom.equals_by_value(b.bottom)
@@ -34,7 +51,7 @@ pub spec fn is_worth(ratio: Ratio, top: Int, bottom: Int) -> Bool {
   ratio.top.value() * bottom == top * ratio.bottom.value()
 }
 
-pub spec fn is_sum(sum: Ratio, a: Ratio, b: Ratio) -> Bool {
+spec fn is_sum(sum: Ratio, a: Ratio, b: Ratio) -> Bool {
   is_worth(
     sum,
     a.top.value() * b.bottom.value() + b.top.value() * a.bottom.value(),
@@ -42,7 +59,7 @@ pub spec fn is_sum(sum: Ratio, a: Ratio, b: Ratio) -> Bool {
   )
 }
 
-pub spec fn is_product(product: Ratio, a: Ratio, b: Ratio) -> Bool {
+spec fn is_product(product: Ratio, a: Ratio, b: Ratio) -> Bool {
   is_worth(product, a.top.value() * b.top.value(), a.bottom.value() * b.bottom.value())
 }
 
@@ -57,6 +74,9 @@ fn divide_evenly(number: Integer, factor: Integer) -> Integer {
 fn reduced(take top: Integer, take bottom: Integer) -> Ratio {
   proved require bottom.value() > 0
   claim is_worth(result, top.value(), bottom.value())
+  claim result.value() == fraction(top.value(), bottom.value()) by {
+    fractions.is_the_only_form(result.value(), top.value(), bottom.value())
+  }
 
   factor = divisors.gcd(top, bottom)
   if factor.to_int() == 1 { return Ratio { top, bottom } }
@@ -75,6 +95,10 @@ pub fn Ratio.of_integer(take number: Integer) -> Ratio {
 pub fn Ratio.new(top: Int, bottom: Int = 1) -> Ratio {
   require bottom > 0
   claim is_worth(result, top, bottom)
+  claim result.value() == fraction(top, bottom)
+  claim if bottom == 1 { result.value() == whole(top) } by {
+    fractions.is_the_only_form(whole(top), top, 1)
+  }
 
   reduced(Integer.from_int(top), Integer.from_int(bottom))
 }
@@ -101,6 +125,7 @@ pub fn Ratio.abs(self) -> Ratio {
 
 pub fn Ratio.plus(self, other: Ratio) -> Ratio {
   claim is_sum(result, self, other)
+  claim result.value() == @value().plus(other.value()) by { unfold @value().plus(other.value()) }
 
   reduced(@top.mul(other.bottom).add(other.top.mul(@bottom)), @bottom.mul(other.bottom))
 }
@@ -117,6 +142,7 @@ pub fn Ratio.minus(self, other: Ratio) -> Ratio {
 
 pub fn Ratio.times(self, other: Ratio) -> Ratio {
   claim is_product(result, self, other)
+  claim result.value() == @value().times(other.value()) by { unfold @value().times(other.value()) }
 
   reduced(@top.mul(other.top), @bottom.mul(other.bottom))
 }
