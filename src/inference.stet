@@ -1,6 +1,7 @@
 // The dimension of an operation's result, given its operands'.
 import ./dimension { Dimension, describe, dimensionless }
-import ./numbers
+import ./dimension_rules { Measure, measure_of }
+import ./fractions { whole }
 import ./operations { Operation }
 import ./problem { Problem, Span }
 import ./ratio { Ratio }
@@ -14,6 +15,24 @@ pub type Constant =
 
 // What the checker knows about an expression.
 pub data Fact { dimension: Dimension, constant: Constant }
+
+pub spec fn Constant.exact_value(self) -> Ratio? {
+  if self is :exact(number) { number } else { none }
+}
+
+// A fact as the rules for one base see it.
+pub spec fn Fact.measure(self, base: Text) -> Measure {
+  Measure { degree: @dimension.degree(base), exact: @constant.exact_value() }
+}
+
+pub spec fn measures(facts: [Fact], base: Text) -> [Measure] {
+  facts.map(fact => fact.measure(base))
+}
+
+// Says that these facts come from real arguments, and not from a formula that's checked on its own.
+pub spec fn are_known(facts: [Fact]) -> Bool {
+  every fact in facts { fact.constant is not :pending }
+}
 
 // A dimension, and what to call it in a report.
 type Side = (Str, Dimension)
@@ -31,11 +50,25 @@ fn mismatch(unknowns: Unknowns, at: Span, message: Str, first: Side, second: Sid
 pub fn require_same(edit unknowns: Unknowns, at: Span, message: Str, first: Side, second: Side) {
   claim unknowns.names == (old unknowns).names
   claim if unknowns.names.is_empty() { succeeds == (first.1 == second.1) }
+  claim if unknowns.names.is_empty() {
+    succeeds == every base: Text { first.1.degree(base) == second.1.degree(base) }
+  } by {
+    first.1.equal_just_if_every_degree_is(second.1)
+  }
+
+  claim if fails problem { problem.at == at and problem.calls.is_empty() }
 
   if not unknowns.equate(first.1, second.1) { fail mismatch(unknowns, at, message, first, second) }
 }
 
 fn require_plain(edit unknowns: Unknowns, at: Span, message: Str, side: Side) {
+  claim unknowns.names == (old unknowns).names
+  claim if unknowns.names.is_empty() {
+    succeeds == every base: Text { side.1.degree(base) == whole(0) }
+  }
+
+  claim if fails problem { problem.at == at and problem.calls.is_empty() }
+
   require_same(edit unknowns, at, message, side, ("needed", dimensionless()))
 }
 
@@ -102,12 +135,31 @@ fn result_constant(operation: Operation, operands: [Fact]) -> Constant {
   if operands.any(fact => fact.constant is :inexact) { return :inexact }
   known = operands.filter_map(fact => if fact.constant is :exact(number) { number } else { none })
   if known.size < operands.size { return :pending }
-  number = operation.exact(known) else return :inexact
-  if numbers.is_kept_exactly(number) { :exact(number) } else { :inexact }
+  if operation.kept_exactly(known) is some(number) { :exact(number) } else { :inexact }
 }
 
 // Fails with a problem at `at` if the operands don't suit the operation.
 pub fn infer(edit unknowns: Unknowns, operation: Operation, at: Span, operands: [Fact]) -> Fact {
+  require operands.size == operation.operand_count
+
+  spec is_known = (old unknowns).names.is_empty() and are_known(operands)
+  claim if not (old unknowns).names.is_empty() { not unknowns.names.is_empty() }
+  claim if is_known { unknowns.names.is_empty() }
+  claim if is_known and succeeds { result.constant is not :pending }
+
+  // Every operation gives the dimension that the rules do, and refuses only what they refuse.
+  claim if is_known and succeeds {
+    every base: Text {
+      measure_of(operation, measures(operands, base)) == result.measure(base)
+    }
+  }
+
+  claim if is_known and fails {
+    any base: Text { measure_of(operation, measures(operands, base)) is none }
+  }
+
+  claim if fails problem { problem.at == at and problem.calls.is_empty() }
+
   Fact {
     dimension: result_dimension(edit unknowns, operation, at, operands),
     constant: result_constant(operation, operands),

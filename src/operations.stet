@@ -59,9 +59,8 @@ fn whole_power(base: Ratio, exponent: Ratio) -> Ratio? {
   if -limit <= count <= limit { base.pow(count) } else { none }
 }
 
-// Returns the result if fractions alone can give it. The checker finds exponents by this too, so
-// the power that it tracks is the one that's calculated.
-pub fn Operation.exact(self, operands: [Ratio]) -> Ratio? {
+// Returns the result if fractions alone can give it.
+fn Operation.exact(self, operands: [Ratio]) -> Ratio? {
   require operands.size == @operand_count
 
   x = operands[0]
@@ -79,6 +78,12 @@ pub fn Operation.exact(self, operands: [Ratio]) -> Ratio? {
     :round_down => (try step_count(x, operands[1])).floor().times(operands[1])
     :sqrt | :cbrt | :ln | :log10 | :exp => none
   }
+}
+
+// Returns the result if it involves no rounding. The checker finds exponents by this.
+pub fn Operation.kept_exactly(self, operands: [Ratio]) -> Ratio? {
+  number = try @exact(operands)
+  if numbers.is_kept_exactly(number) { number } else { none }
 }
 
 // A zero here has underflowed, since these come from functions that are never zero.
@@ -115,6 +120,9 @@ fn Operation.approximate(self, operands: [Ratio]) -> F64 {
 
 // The operands and the result are in SI, and are as `numbers.kept` returns them.
 pub fn Operation.calculate(self, operands: [Ratio]) -> Ratio {
+  // So the power that the checker tracks is the one that's calculated.
+  claim if @kept_exactly(operands) is some(number) { succeeds and result == number }
+
   number = @exact(operands) else Ratio.of_float(@approximate(operands)) else panic("it's finite")
   numbers.kept(number) else fail Fault.out_of_range
 }
