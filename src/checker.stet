@@ -1,8 +1,11 @@
 // Finds the dimension of every expression in a worksheet. A call is checked by following the
 // formula's body with the dimensions of that call's arguments, so formulas need no annotations, and
 // a mismatch is found at the operator itself.
+part proofs/checker
+
 import ./dimension { Dimension }
-import ./inference { Constant, Fact }
+import ./dimension_rules { Measure, View, gives, has_dimension, step_gives, steps_give }
+import ./inference { Constant, Fact, are_known, measures }
 import ./names
 import ./problem { Call, Problem, Span }
 import ./ratio { Ratio }
@@ -20,6 +23,11 @@ pub check Checked {
   pub result_dimensions: List<Dimension>,  // There's one for each request.
 }
 
+spec fn can_be_shown(sheet: Sheet, request: Request, found: Dimension) -> Bool {
+  has_dimension(sheet, request.body, found)
+    and every target in request.targets { found == target.unit.dimension }
+}
+
 // A formula's name and all that's known of its arguments, in a form that can be a key.
 type CallKey = (Text, List<(List<(Text, Ratio)>, Constant)>)
 
@@ -33,6 +41,11 @@ type Walk {
 }
 
 fn literal_fact(literal: Literal) -> Fact {
+  claim result.constant is not :pending
+  claim every base: Text {
+    result.measure(base) == dimension_rules.literal_measure(literal, base)
+  }
+
   is_constant = literal.is_exact and literal.dimension.is_one()
   Fact {
     dimension: literal.dimension,
@@ -41,23 +54,67 @@ fn literal_fact(literal: Literal) -> Fact {
 }
 
 fn Walk.follow(edit self, body: [Step], arguments: [Fact]) -> Fact {
-  var stack = List<Fact>()
-  for step in body {
-    operands = stack.split_off(stack.size - step.operand_count())
-    stack.push(match step.action {
-      :literal(literal) => literal_fact(literal)
-      :parameter(index) => arguments[index]
-      :call(name, 0) => @values[name]
-      :call(name, _) => @call(name, step.at, operands)
-      :apply(operation) => inference.infer(edit @unknowns, operation, step.at, operands)
-    })
+  claim identical(@sheet, old @sheet)
+  claim if (old self).is_sound() and are_known(arguments) and succeeds {
+    @is_sound() and is_right(@sheet, body, arguments, result)
   }
 
+  spec (worksheet, is_known) = (@sheet, @is_sound() and are_known(arguments))
+  proof nothing_is_stacked(worksheet, body, arguments)
+  var stack = List<Fact>()
+  for done, step in body {
+    invariant identical(@sheet, worksheet)
+    invariant if is_known {
+      @is_sound() and are_known(stack) and is_stacked(worksheet, body[..done], arguments, stack)
+    }
+
+    spec before = stack
+    operands = stack.split_off(stack.size - step.operand_count())
+    prove identical(before, stack + operands)
+    fact = @take_step(step, operands, arguments)
+    proof if is_known {
+      stacks_next(worksheet, body, done, arguments, stack, operands, fact)
+    }
+
+    stack.push(fact)
+  }
+
+  proof if is_known and stack.size > 0 { all_is_stacked(worksheet, body, arguments, stack) }
   stack[0]
 }
 
+fn Walk.take_step(edit self, step: Step, operands: [Fact], arguments: [Fact]) -> Fact {
+  proved require operands.size == step.operand_count()
+  claim identical(@sheet, old @sheet)
+  claim if (old self).is_sound() and are_known(operands) and are_known(arguments) and succeeds {
+    @is_sound() and is_right_step(@sheet, step, operands, arguments, result)
+  } by {
+    steps_are_right(@sheet, step, operands, arguments, result)
+  }
+
+  match step.action {
+    :literal(literal) => literal_fact(literal)
+    :parameter(index) => arguments[index]
+    :call(name, 0) => @values[name]
+    :call(name, _) => @call(name, step.at, operands)
+    :apply(operation) => inference.infer(edit @unknowns, operation, step.at, operands)
+  }
+}
+
+fn call_key(name: Str, arguments: [Fact]) -> CallKey {
+  claim result.0 == name
+  claim every base: Text { key_measures(result, base) == measures(arguments, base) }
+
+  (name, arguments.map(fact => (dimension.terms(fact.dimension), fact.constant)))
+}
+
 fn Walk.call(edit self, name: Str, at: Span, arguments: [Fact]) -> Fact {
-  key: CallKey = (name, arguments.map(fact => (dimension.terms(fact.dimension), fact.constant)))
+  claim identical(@sheet, old @sheet)
+  claim if (old self).is_sound() and are_known(arguments) and succeeds {
+    @is_sound() and is_right_call(@sheet, name, arguments, result)
+  }
+
+  key = call_key(name, arguments)
   if @finished_calls.get(key) is some(fact) { return fact }
 
   formula = @sheet.definitions[name]
@@ -80,13 +137,23 @@ fn Walk.call_text(self, name: Str, parameters: [Text], arguments: [Fact]) -> Tex
 }
 
 fn Walk.check_request(edit self, request: Request) -> Dimension {
-  found = @follow(request.body, []).dimension
-  for target in request.targets {
+  claim if (old self).is_sound() and succeeds { can_be_shown(old @sheet, request, result) }
+
+  spec is_known = @is_sound()
+  fact = @follow(request.body, [])
+  proof if is_known { right_facts_have_dimensions(@sheet, request.body, fact) }
+  found = fact.dimension
+  for done, target in request.targets {
+    invariant if is_known {
+      @unknowns.names.is_empty()
+        and every earlier in request.targets[..done] { found == earlier.unit.dimension }
+    }
+
     inference.require_same(
       edit @unknowns,
       target.at,
       "this result can't be shown in {target.text}",
-      ("result", found),
+      ("result", copy found),
       ("unit", target.unit.dimension),
     )
   }
@@ -112,30 +179,82 @@ fn Walk.check_formula(edit self, name: Str, formula: Definition) -> Signature {
   }
 }
 
-// Fails with the first problem that it finds.
-pub fn check(sheet: Sheet) -> Checked {
-  order = names.resolve(sheet)
-  var values = Map<Text, Fact>(), signatures = Map<Text, Signature>()
-  for name in order {
+// Checks the named values, which `order` has in an order that works.
+fn check_values(sheet: Sheet, order: [Text]) -> Map<Text, Fact> {
+  claim if succeeds { are_right_values(sheet, result) }
+  claim if succeeds {
+    every name in order {
+      if is_value(sheet, name) { result.has(name) }
+    }
+  }
+
+  var values = Map<Text, Fact>()
+  for done, name in order {
+    invariant are_right_values(sheet, values)
+    invariant every earlier in order[..done] {
+      if is_value(sheet, earlier) { values.has(earlier) }
+    }
+
     definition = sheet.definitions[name]
     if not definition.parameters.is_empty() { continue }
     var walk = Walk { sheet, values }
     fact = walk.follow(definition.body, [])
-    signatures[name] = Signature { parameters: [], result: fact.dimension }
     values[name] = fact
   }
 
-  result_dimensions = sheet.requests.map(request => {
-    var walk = Walk { sheet, values }
-    walk.check_request(request)
-  })
+  values
+}
 
-  // This comes last, since a mismatch is easier to read with the dimensions of a real call.
-  for name in order {
-    formula = sheet.definitions[name]
-    if formula.parameters.is_empty() { continue }
+// Fails with the first problem that it finds.
+pub fn check(sheet: Sheet) -> Checked {
+  claim if succeeds { identical(result.sheet, sheet) }
+
+  // No named value has a mismatch, in itself or in any call that it leads to.
+  claim if succeeds {
+    every name, definition in sheet.definitions {
+      if definition.parameters.is_empty() {
+        result.signatures.get(name) is some(signature)
+          and has_dimension(sheet, definition.body, signature.result)
+      }
+    }
+  }
+
+  // Nor has any `show` line, and each of its units suits its result.
+  claim if succeeds {
+    result.result_dimensions.size == sheet.requests.size and every i, request in sheet.requests {
+      can_be_shown(sheet, request, result.result_dimensions[i])
+    }
+  }
+
+  order = names.resolve(sheet)
+  values = check_values(sheet, order)
+  var result_dimensions = List<Dimension>()
+  for done, request in sheet.requests {
+    invariant result_dimensions.size == done
+    invariant every i in 0..done { can_be_shown(sheet, sheet.requests[i], result_dimensions[i]) }
+
     var walk = Walk { sheet, values }
-    signatures[name] = walk.check_formula(name, formula)
+    result_dimensions.push(walk.check_request(request))
+  }
+
+  // Formulas come last, since a mismatch is easier to read with the dimensions of a real call.
+  var signatures = Map<Text, Signature>()
+  for done, name in order {
+    invariant every earlier in order[..done] {
+      if is_value(sheet, earlier) {
+        signatures.get(earlier) is some(signature)
+          and has_dimension(sheet, sheet.definitions[earlier].body, signature.result)
+      }
+    }
+
+    definition = sheet.definitions[name]
+    signatures[name] = if definition.parameters.is_empty() {
+      proof right_facts_have_dimensions(sheet, definition.body, values[name])
+      Signature { parameters: [], result: values[name].dimension }
+    } else {
+      var walk = Walk { sheet, values }
+      walk.check_formula(name, definition)
+    }
   }
 
   Checked { sheet, order, signatures, result_dimensions }

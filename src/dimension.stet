@@ -1,4 +1,5 @@
 // What a quantity is made of, such as length^3/time, and how that's shown to people.
+import ./fractions { Fraction, whole }
 import ./powers { Powers }
 import ./ratio { Ratio }
 
@@ -47,8 +48,18 @@ fn familiar(dimension: Dimension) -> Familiar? {
   Familiar.all.first_where(kind => kind.dimension() == dimension)
 }
 
+pub spec fn degree_in(listed: [(Text, Ratio)], name: Text) -> Fraction {
+  if listed.find_where(term => term.0 == name) is some(at) {
+    listed[at].1.value()
+  } else {
+    whole(0)
+  }
+}
+
 // Lists the bases and their exponents, in the same order for equal dimensions.
 pub fn terms(dimension: Dimension) -> List<(Text, Ratio)> {
+  claim every name: Text { degree_in(result, name) == dimension.degree(name) }
+
   var names = dimension.exponents.keys()
   names.sort_by(name => (si_bases.find_where(si => si.name == name) else si_bases.size, name[..]))
   names.map(name => (name, dimension.exponent(name)))

@@ -3,9 +3,14 @@
 //
 // Two dimensions differ just if the exponent of some base does. So the rules follow one base, such
 // as "length", at a time, and a worksheet has to keep them for every base.
+part proofs/dimension_rules
+
+import ./dimension { Dimension }
 import ./fractions { Fraction, fraction, whole }
 import ./operations { Operation }
+import ./problem { Span }
 import ./ratio { Ratio }
+import ./sheet { Literal, Sheet, Step }
 
 pub spec data Measure {
   degree: Fraction,  // The exponent of the base in an expression's dimension.
@@ -50,4 +55,75 @@ pub spec fn measure_of(operation: Operation, operands: [Measure]) -> Measure? {
   require operands.size == operation.operand_count
 
   Measure { degree: try degree_of(operation, operands), exact: exact_of(operation, operands) }
+}
+
+// The worksheet, and the base that's being followed through it.
+pub data View { sheet: Sheet, base: Text }
+
+pub spec type Stop =
+  // The operator, and then the calls that led there, innermost first.
+  | mismatch(trail: List<Span>)
+  | malformed  // A name, a parameter or an operand is missing.
+  | too_deep   // Calls went deeper than `depth`, so nothing is known.
+
+pub spec fn literal_measure(literal: Literal, base: Text) -> Measure {
+  is_plain = every any_base: Text { literal.dimension.degree(any_base) == whole(0) }
+  Measure {
+    degree: literal.dimension.degree(base),
+    exact: if literal.is_exact and is_plain { literal.value } else { none },
+  }
+}
+
+// A call means its definition's body, with the operands for arguments. Nothing is remembered.
+spec fn step_measure(
+  view: View,
+  depth: Int,
+  step: Step,
+  operands: [Measure],
+  arguments: [Measure],
+) -> Measure fails Stop {
+  decreases (max(depth, 0), 0, 0)
+
+  if operands.size != step.operand_count() { fail :malformed }
+  match step.action {
+    :literal(literal) => literal_measure(literal, view.base)
+    :parameter(index) => arguments.get(index) else fail :malformed
+    :apply(operation) => measure_of(operation, operands) else fail :mismatch([step.at])
+    :call(name, _) => {
+      definition = view.sheet.definitions.get(name) else fail :malformed
+      if depth <= 0 { fail :too_deep }
+      body_measure(view, depth - 1, definition.body, operands) catch stop {
+        fail if stop is :mismatch(trail) { :mismatch(trail + [step.at]) } else { stop }
+      }
+    }
+  }
+}
+
+spec fn stack_after(view: View, depth: Int, steps: [Step], arguments: [Measure]) -> [Measure]
+    fails Stop {
+  decreases (max(depth, 0), 1, steps.size)
+
+  step = steps.last() else return []
+  stack = stack_after(view, depth, steps[..steps.size - 1], arguments)
+  rest = stack.size - step.operand_count()
+  if rest < 0 { fail :malformed }
+  stack[..rest] + [step_measure(view, depth, step, stack[rest..], arguments)]
+}
+
+spec fn body_measure(view: View, depth: Int, body: [Step], arguments: [Measure]) -> Measure
+    fails Stop {
+  decreases (max(depth, 0), 2, 0)
+
+  stack_after(view, depth, body, arguments).first() else fail :malformed
+}
+
+// Says that an expression outside any formula has this dimension, and no mismatch, however deep its
+// calls are followed.
+pub spec fn has_dimension(sheet: Sheet, body: [Step], expected: Dimension) -> Bool {
+  opaque
+  every base: Text, depth: Int {
+    view = View { sheet, base }
+    body_measure(view, depth, body, []) fails :too_deep
+      or body_measure(view, depth, body, []) returns found and found.degree == expected.degree(base)
+  }
 }

@@ -44,6 +44,10 @@ fn check_depth(sheet: Sheet, order: [Text]) {
 
 // Returns the name of every definition, each after all that it uses.
 pub fn resolve(sheet: Sheet) -> List<Text> {
+  claim if succeeds {
+    every name, _ in sheet.definitions { result.has(name) }
+  }
+
   var edges = List<(Text, Text)>()
   for name, definition in sheet.definitions {
     check_uses(sheet, definition.body)
@@ -58,5 +62,12 @@ pub fn resolve(sheet: Sheet) -> List<Text> {
   }
 
   check_depth(sheet, order)
+
+  // Nothing is proved of graph's order, and a definition that it left out would go unchecked.
+  listed = Set.of(order)
+  if not sheet.definitions.all((name, _) => listed.has(name)) {
+    panic("the order has every definition")
+  }
+
   order
 }

@@ -40,7 +40,12 @@ pub fn Powers.of<K: Key + Copy + Owned>(take factor: K) -> Powers<K> {
   Powers { exponents }
 }
 
-pub fn Powers.is_one(self) -> Bool { @exponents.is_empty() }
+pub fn Powers.is_one(self) -> Bool {
+  claim result == every factor: K { @degree(factor) == whole(0) }
+
+  prove every factor, _ in @exponents { @degree(factor) != whole(0) }
+  @exponents.is_empty()
+}
 
 pub fn Powers.exponent(self, factor: K) -> Ratio {
   claim result.value() == @degree(factor)

@@ -1,0 +1,196 @@
+// Why the checker follows dimension_rules. Each word here says of a Fact, for every base at once,
+// what those rules say of a Measure.
+part of checker
+
+spec fn is_value(sheet: Sheet, name: Text) -> Bool {
+  sheet.definitions.get(name) is some(definition) and definition.parameters.is_empty()
+}
+
+spec fn is_right(sheet: Sheet, body: [Step], arguments: [Fact], fact: Fact) -> Bool {
+  fact.constant is not :pending and every base: Text {
+    gives(View { sheet, base }, body, measures(arguments, base), fact.measure(base))
+  }
+}
+
+spec fn is_right_call(sheet: Sheet, name: Text, arguments: [Fact], fact: Fact) -> Bool {
+  sheet.definitions.get(name) is some(definition)
+    and is_right(sheet, definition.body, arguments, fact)
+}
+
+spec fn is_right_step(
+  sheet: Sheet,
+  step: Step,
+  operands: [Fact],
+  arguments: [Fact],
+  fact: Fact,
+) -> Bool {
+  fact.constant is not :pending and every base: Text {
+    step_gives(
+      View { sheet, base },
+      step,
+      measures(operands, base),
+      measures(arguments, base),
+      fact.measure(base),
+    )
+  }
+}
+
+spec fn is_stacked(sheet: Sheet, steps: [Step], arguments: [Fact], stack: [Fact]) -> Bool {
+  every base: Text {
+    steps_give(View { sheet, base }, steps, measures(arguments, base), measures(stack, base))
+  }
+}
+
+spec fn are_right_values(sheet: Sheet, values: Map<Text, Fact>) -> Bool {
+  every name, fact in values { is_right_call(sheet, name, [], fact) }
+}
+
+spec fn key_measures(key: CallKey, base: Text) -> [Measure] {
+  key.1.map(argument => Measure {
+    degree: dimension.degree_in(argument.0, base),
+    exact: argument.1.exact_value(),
+  })
+}
+
+// Says that the walk has no unknowns, and that all it remembers is what the rules would find again.
+spec fn Walk.is_sound(self) -> Bool {
+  @unknowns.names.is_empty()
+    and are_right_values(@sheet, @values)
+    and every key, fact in @finished_calls {
+      fact.constant is not :pending
+        and @sheet.definitions.get(key.0) is some(formula)
+        and every base: Text {
+          gives(
+            View { sheet: @sheet, base },
+            formula.body,
+            key_measures(key, base),
+            fact.measure(base),
+          )
+        }
+    }
+}
+
+proof fn nothing_is_stacked(sheet: Sheet, body: [Step], arguments: [Fact]) {
+  claim is_stacked(sheet, body[..0], arguments, [])
+
+  prove every base: Text {
+    steps_give(View { sheet, base }, [], measures(arguments, base), [])
+  } by {
+    dimension_rules.no_steps_give_nothing(View { sheet, base }, measures(arguments, base))
+  }
+}
+
+proof fn stacks_next(
+  sheet: Sheet,
+  body: [Step],
+  done: Int,
+  arguments: [Fact],
+  rest: [Fact],
+  operands: [Fact],
+  fact: Fact,
+) {
+  require 0 <= done < body.size, operands.size == body[done].operand_count()
+  require is_stacked(sheet, body[..done], arguments, rest + operands)
+  require is_right_step(sheet, body[done], operands, arguments, fact)
+  claim is_stacked(sheet, body[..done + 1], arguments, rest + [fact])
+
+  prove every base: Text {
+    steps_give(
+      View { sheet, base },
+      body[..done + 1],
+      measures(arguments, base),
+      measures(rest + [fact], base),
+    )
+  } by {
+    prove measures(rest + operands, base) == measures(rest, base) + measures(operands, base)
+    prove measures(rest + [fact], base) == measures(rest, base) + [fact.measure(base)]
+    dimension_rules.next_step_gives(
+      View { sheet, base },
+      body,
+      done,
+      measures(arguments, base),
+      measures(rest, base),
+      measures(operands, base),
+      fact.measure(base),
+    )
+  }
+}
+
+proof fn all_is_stacked(sheet: Sheet, body: [Step], arguments: [Fact], stack: [Fact]) {
+  require stack.size > 0, are_known(stack), is_stacked(sheet, body, arguments, stack)
+  claim is_right(sheet, body, arguments, stack[0])
+
+  prove every base: Text {
+    gives(View { sheet, base }, body, measures(arguments, base), stack[0].measure(base))
+  } by {
+    dimension_rules.all_steps_give(
+      View { sheet, base },
+      body,
+      measures(arguments, base),
+      measures(stack, base),
+    )
+  }
+}
+
+proof fn steps_are_right(
+  sheet: Sheet,
+  step: Step,
+  operands: [Fact],
+  arguments: [Fact],
+  fact: Fact,
+) {
+  require operands.size == step.operand_count(), fact.constant is not :pending
+  require match step.action {
+    :literal(literal) => every base: Text {
+      fact.measure(base) == dimension_rules.literal_measure(literal, base)
+    }
+    :parameter(index) => index < arguments.size and identical(fact, arguments[index])
+    :call(name, _) => is_right_call(sheet, name, operands, fact)
+    :apply(operation) => every base: Text {
+      dimension_rules.measure_of(operation, measures(operands, base)) == fact.measure(base)
+    }
+  }
+
+  claim is_right_step(sheet, step, operands, arguments, fact)
+
+  prove every base: Text {
+    step_gives(
+      View { sheet, base },
+      step,
+      measures(operands, base),
+      measures(arguments, base),
+      fact.measure(base),
+    )
+  } by {
+    if step.action is :call(name, _) {
+      dimension_rules.call_gives(
+        View { sheet, base },
+        step,
+        name,
+        measures(operands, base),
+        measures(arguments, base),
+        fact.measure(base),
+      )
+    } else {
+      dimension_rules.other_steps_give(
+        View { sheet, base },
+        step,
+        measures(operands, base),
+        measures(arguments, base),
+        fact.measure(base),
+      )
+    }
+  }
+}
+
+proof fn right_facts_have_dimensions(sheet: Sheet, body: [Step], fact: Fact) {
+  require is_right(sheet, body, [], fact)
+  claim has_dimension(sheet, body, fact.dimension)
+
+  dimension_rules.measures_make_a_dimension(
+    sheet,
+    body,
+    fact.dimension,
+    fact.constant.exact_value(),
+  )
+}
