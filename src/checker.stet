@@ -4,7 +4,9 @@
 part proofs/checker
 
 import ./dimension { Dimension }
-import ./dimension_rules { Measure, View, gives, has_dimension, step_gives, steps_give }
+import ./dimension_rules {
+  Measure, View, gives, has_dimension, mismatches, step_gives, step_mismatches, steps_give,
+}
 import ./inference { Constant, Fact, are_known, measures }
 import ./names
 import ./problem { Call, Problem, Span }
@@ -21,6 +23,27 @@ pub check Checked {
   pub order: List<Text>,  // Each definition comes after those that it uses.
   pub signatures: Map<Text, Signature>,
   pub result_dimensions: List<Dimension>,  // There's one for each request.
+}
+
+// Says that `body` really has a mismatch at the operator, and by the calls, that `trail` points to.
+spec fn is_blamed(sheet: Sheet, body: [Step], arguments: [Fact], trail: [Span]) -> Bool {
+  any base: Text {
+    mismatches(View { sheet, base }, body, measures(arguments, base), trail)
+  }
+}
+
+spec fn has_bad_value(sheet: Sheet, problem: Problem) -> Bool {
+  any _, definition in sheet.definitions {
+    definition.parameters.is_empty() and is_blamed(sheet, definition.body, [], problem.trail())
+  }
+}
+
+spec fn is_bad_request(sheet: Sheet, request: Request, problem: Problem) -> Bool {
+  is_blamed(sheet, request.body, [], problem.trail()) or any found: Dimension {
+    has_dimension(sheet, request.body, found) and any target in request.targets {
+      problem.at == target.at and found != target.unit.dimension
+    }
+  }
 }
 
 spec fn can_be_shown(sheet: Sheet, request: Request, found: Dimension) -> Bool {
@@ -59,6 +82,10 @@ fn Walk.follow(edit self, body: [Step], arguments: [Fact]) -> Fact {
     @is_sound() and is_right(@sheet, body, arguments, result)
   }
 
+  claim if (old self).is_sound() and are_known(arguments) and fails problem {
+    is_blamed(@sheet, body, arguments, problem.trail())
+  }
+
   spec (worksheet, is_known) = (@sheet, @is_sound() and are_known(arguments))
   proof nothing_is_stacked(worksheet, body, arguments)
   var stack = List<Fact>()
@@ -71,7 +98,14 @@ fn Walk.follow(edit self, body: [Step], arguments: [Fact]) -> Fact {
     spec before = stack
     operands = stack.split_off(stack.size - step.operand_count())
     prove identical(before, stack + operands)
-    fact = @take_step(step, operands, arguments)
+    fact = @take_step(step, operands, arguments) catch e {
+      proof if is_known {
+        body_is_blamed(worksheet, body, done, arguments, stack, operands, e.trail())
+      }
+
+      fail e
+    }
+
     proof if is_known {
       stacks_next(worksheet, body, done, arguments, stack, operands, fact)
     }
@@ -92,12 +126,26 @@ fn Walk.take_step(edit self, step: Step, operands: [Fact], arguments: [Fact]) ->
     steps_are_right(@sheet, step, operands, arguments, result)
   }
 
+  claim if (old self).is_sound() and are_known(operands) and fails problem {
+    is_blamed_step(@sheet, step, operands, arguments, problem.trail())
+  }
+
+  spec is_known = @is_sound() and are_known(operands)
   match step.action {
     :literal(literal) => literal_fact(literal)
     :parameter(index) => arguments[index]
     :call(name, 0) => @values[name]
-    :call(name, _) => @call(name, step.at, operands)
-    :apply(operation) => inference.infer(edit @unknowns, operation, step.at, operands)
+    :call(name, _) => @call(name, operands) catch e {
+      proof if is_known {
+        call_is_blamed(@sheet, step, name, operands, arguments, e.trail())
+      }
+
+      fail e.inside(Call { at: step.at, text: @call_text(name, operands) })
+    }
+    :apply(operation) => inference.infer(edit @unknowns, operation, step.at, operands) catch e {
+      proof if is_known { operation_is_blamed(@sheet, step, operands, arguments) }
+      fail e
+    }
   }
 }
 
@@ -108,10 +156,15 @@ fn call_key(name: Str, arguments: [Fact]) -> CallKey {
   (name, arguments.map(fact => (dimension.terms(fact.dimension), fact.constant)))
 }
 
-fn Walk.call(edit self, name: Str, at: Span, arguments: [Fact]) -> Fact {
+fn Walk.call(edit self, name: Str, arguments: [Fact]) -> Fact {
   claim identical(@sheet, old @sheet)
   claim if (old self).is_sound() and are_known(arguments) and succeeds {
     @is_sound() and is_right_call(@sheet, name, arguments, result)
+  }
+
+  claim if (old self).is_sound() and are_known(arguments) and fails problem {
+    @sheet.definitions.get(name) is some(formula)
+      and is_blamed(@sheet, formula.body, arguments, problem.trail())
   }
 
   key = call_key(name, arguments)
@@ -119,16 +172,15 @@ fn Walk.call(edit self, name: Str, at: Span, arguments: [Fact]) -> Fact {
 
   formula = @sheet.definitions[name]
   unknown_count = @unknowns.names.size
-  result = @follow(formula.body, arguments) catch e {
-    fail e.inside(Call { at, text: @call_text(name, formula.parameters, arguments) })
-  }
+  result = @follow(formula.body, arguments)
 
   // A new unknown stands for a power with a pending exponent, which may differ at the next call.
   if @unknowns.names.size == unknown_count { @finished_calls[key] = result }
   result
 }
 
-fn Walk.call_text(self, name: Str, parameters: [Text], arguments: [Fact]) -> Text {
+fn Walk.call_text(self, name: Str, arguments: [Fact]) -> Text {
+  parameters = @sheet.definitions[name].parameters
   given = List.filled_by(parameters.size, i => {
     "{parameters[i]}: {dimension.makeup(@unknowns.resolve(arguments[i].dimension))}"
   })
@@ -138,6 +190,7 @@ fn Walk.call_text(self, name: Str, parameters: [Text], arguments: [Fact]) -> Tex
 
 fn Walk.check_request(edit self, request: Request) -> Dimension {
   claim if (old self).is_sound() and succeeds { can_be_shown(old @sheet, request, result) }
+  claim if (old self).is_sound() and fails problem { is_bad_request(old @sheet, request, problem) }
 
   spec is_known = @is_sound()
   fact = @follow(request.body, [])
@@ -181,6 +234,7 @@ fn Walk.check_formula(edit self, name: Str, formula: Definition) -> Signature {
 
 // Checks the named values, which `order` has in an order that works.
 fn check_values(sheet: Sheet, order: [Text]) -> Map<Text, Fact> {
+  claim if fails problem { has_bad_value(sheet, problem) }
   claim if succeeds { are_right_values(sheet, result) }
   claim if succeeds {
     every name in order {
@@ -224,6 +278,14 @@ pub fn check(sheet: Sheet) -> Checked {
     result.result_dimensions.size == sheet.requests.size and every i, request in sheet.requests {
       can_be_shown(sheet, request, result.result_dimensions[i])
     }
+  }
+
+  // Apart from a mistake in a name or in a formula on its own, only a real mismatch is refused.
+  claim if fails problem {
+    names.resolve failed _
+      or Walk.check_formula failed _
+      or has_bad_value(sheet, problem)
+      or any request in sheet.requests { is_bad_request(sheet, request, problem) }
   }
 
   order = names.resolve(sheet)

@@ -127,3 +127,13 @@ pub spec fn has_dimension(sheet: Sheet, body: [Step], expected: Dimension) -> Bo
       or body_measure(view, depth, body, []) returns found and found.degree == expected.degree(base)
   }
 }
+
+// Says that the rules find a mismatch in `body`, at the operator and by the calls in `trail`.
+pub spec fn mismatches(view: View, body: [Step], arguments: [Measure], trail: [Span]) -> Bool {
+  opaque
+  every depth: Int {
+    body_measure(view, depth, body, arguments) fails stop and stop.is_at(trail)
+  }
+}
+
+spec fn Stop.is_at(self, trail: [Span]) -> Bool { self is :too_deep or self == :mismatch(trail) }

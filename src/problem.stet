@@ -20,7 +20,12 @@ pub fn Problem.new(at: Span, take message: Text, take details: List<Text> = []) 
   Problem { at, message, details }
 }
 
+// The places that its report points to, in order.
+pub spec fn Problem.trail(self) -> [Span] { [@at] + @calls.map(call => call.at) }
+
 pub fn Problem.inside(take self, take call: Call) -> Problem {
+  claim result.trail() == @trail() + [call.at]
+
   @calls.push(call)
   self
 }

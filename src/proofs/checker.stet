@@ -194,3 +194,128 @@ proof fn right_facts_have_dimensions(sheet: Sheet, body: [Step], fact: Fact) {
     fact.constant.exact_value(),
   )
 }
+
+spec fn is_blamed_step(
+  sheet: Sheet,
+  step: Step,
+  operands: [Fact],
+  arguments: [Fact],
+  trail: [Span],
+) -> Bool {
+  any base: Text {
+    step_mismatches(
+      View { sheet, base },
+      step,
+      measures(operands, base),
+      measures(arguments, base),
+      trail,
+    )
+  }
+}
+
+proof fn operation_is_blamed(sheet: Sheet, step: Step, operands: [Fact], arguments: [Fact]) {
+  require operands.size == step.operand_count()
+  require step.action is :apply(operation) and any base: Text {
+    dimension_rules.measure_of(operation, measures(operands, base)) is none
+  }
+
+  claim is_blamed_step(sheet, step, operands, arguments, [step.at])
+
+  prove every base: Text {
+    if step.action is :apply(operation)
+        and dimension_rules.measure_of(operation, measures(operands, base)) is none {
+      step_mismatches(
+        View { sheet, base },
+        step,
+        measures(operands, base),
+        measures(arguments, base),
+        [step.at],
+      )
+    }
+  } by {
+    dimension_rules.operation_mismatches(
+      View { sheet, base },
+      step,
+      measures(operands, base),
+      measures(arguments, base),
+    )
+  }
+}
+
+proof fn call_is_blamed(
+  sheet: Sheet,
+  step: Step,
+  name: Text,
+  operands: [Fact],
+  arguments: [Fact],
+  trail: [Span],
+) {
+  require step.action is :call(callee, count) and callee == name and count == operands.size
+  require sheet.definitions.has(name),
+    is_blamed(sheet, sheet.definitions[name].body, operands, trail)
+  claim is_blamed_step(sheet, step, operands, arguments, trail + [step.at])
+
+  prove every base: Text {
+    if mismatches(
+      View { sheet, base },
+      sheet.definitions[name].body,
+      measures(operands, base),
+      trail,
+    ) {
+      step_mismatches(
+        View { sheet, base },
+        step,
+        measures(operands, base),
+        measures(arguments, base),
+        trail + [step.at],
+      )
+    }
+  } by {
+    dimension_rules.call_mismatches(
+      View { sheet, base },
+      step,
+      name,
+      measures(operands, base),
+      measures(arguments, base),
+      trail,
+    )
+  }
+}
+
+proof fn body_is_blamed(
+  sheet: Sheet,
+  body: [Step],
+  done: Int,
+  arguments: [Fact],
+  rest: [Fact],
+  operands: [Fact],
+  trail: [Span],
+) {
+  require 0 <= done < body.size, operands.size == body[done].operand_count()
+  require is_stacked(sheet, body[..done], arguments, rest + operands)
+  require is_blamed_step(sheet, body[done], operands, arguments, trail)
+  claim is_blamed(sheet, body, arguments, trail)
+
+  prove every base: Text {
+    if step_mismatches(
+      View { sheet, base },
+      body[done],
+      measures(operands, base),
+      measures(arguments, base),
+      trail,
+    ) {
+      mismatches(View { sheet, base }, body, measures(arguments, base), trail)
+    }
+  } by {
+    prove measures(rest + operands, base) == measures(rest, base) + measures(operands, base)
+    dimension_rules.next_step_mismatches(
+      View { sheet, base },
+      body,
+      done,
+      measures(arguments, base),
+      measures(rest, base),
+      measures(operands, base),
+      trail,
+    )
+  }
+}

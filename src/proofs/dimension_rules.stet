@@ -107,3 +107,87 @@ pub proof fn measures_make_a_dimension(
 
   claim has_dimension(sheet, body, found)
 }
+
+pub spec fn step_mismatches(
+  view: View,
+  step: Step,
+  operands: [Measure],
+  arguments: [Measure],
+  trail: [Span],
+) -> Bool {
+  opaque
+  every depth: Int {
+    step_measure(view, depth, step, operands, arguments) fails stop and stop.is_at(trail)
+  }
+}
+
+pub proof fn operation_mismatches(
+  view: View,
+  step: Step,
+  operands: [Measure],
+  arguments: [Measure],
+) {
+  require operands.size == step.operand_count()
+  require step.action is :apply(operation) and measure_of(operation, operands) is none
+  claim step_mismatches(view, step, operands, arguments, [step.at])
+}
+
+pub proof fn call_mismatches(
+  view: View,
+  step: Step,
+  name: Text,
+  operands: [Measure],
+  arguments: [Measure],
+  trail: [Span],
+) {
+  require step.action is :call(callee, count) and callee == name and count == operands.size
+  require view.sheet.definitions.has(name),
+    mismatches(view, view.sheet.definitions[name].body, operands, trail)
+  claim step_mismatches(view, step, operands, arguments, trail + [step.at])
+}
+
+proof fn a_stop_is_final(
+  view: View,
+  depth: Int,
+  body: [Step],
+  done: Int,
+  arguments: [Measure],
+  trail: [Span],
+) {
+  require 0 <= done <= body.size
+  require stack_after(view, depth, body[..done], arguments) fails stop and stop.is_at(trail)
+  decreases body.size
+  claim stack_after(view, depth, body, arguments) fails stop and stop.is_at(trail)
+
+  if done < body.size {
+    prove body[..body.size - 1][..done] == body[..done]
+    a_stop_is_final(view, depth, body[..body.size - 1], done, arguments, trail)
+  }
+}
+
+pub proof fn next_step_mismatches(
+  view: View,
+  body: [Step],
+  done: Int,
+  arguments: [Measure],
+  rest: [Measure],
+  operands: [Measure],
+  trail: [Span],
+) {
+  require 0 <= done < body.size, operands.size == body[done].operand_count()
+  require steps_give(view, body[..done], arguments, rest + operands)
+  require step_mismatches(view, body[done], operands, arguments, trail)
+  claim mismatches(view, body, arguments, trail)
+
+  prove body[..done + 1][..done] == body[..done]
+  prove (rest + operands)[rest.size..] == operands
+
+  unfold steps_give(view, body[..done], arguments, rest + operands)
+  unfold step_mismatches(view, body[done], operands, arguments, trail)
+  unfold mismatches(view, body, arguments, trail)
+  prove every depth: Int {
+    stack_after(view, depth, body, arguments) fails stop and stop.is_at(trail)
+  } by {
+    a_stop_is_final(view, depth, body, done + 1, arguments, trail)
+  }
+}
