@@ -5,6 +5,7 @@ import ./numbers { Digits }
 import ./problem { Call, Problem, Span }
 import ./ratio { Ratio }
 import ./sheet { Request, Sheet, Step }
+import ./value_rules { call_has_value, has_value, steps_give }
 
 // The calculation of one definition or request.
 type Calculation {
@@ -14,11 +15,32 @@ type Calculation {
   finished_calls: Map<(Text, List<Ratio>), Ratio> = Map(),
 }
 
+spec fn are_right_values(sheet: Sheet, values: Map<Text, Ratio>) -> Bool {
+  every name, value in values { call_has_value(sheet, name, [], value) }
+}
+
+// Says that all it remembers is what would be calculated again.
+spec fn Calculation.is_sound(self) -> Bool {
+  are_right_values(@sheet, @values)
+    and every key, value in @finished_calls { call_has_value(@sheet, key.0, key.1, value) }
+}
+
 fn Calculation.follow(edit self, body: [Step], arguments: [Ratio]) -> Ratio {
+  proved require @is_sound()
+  claim identical(@sheet, old @sheet)
+  claim if succeeds { @is_sound() and has_value(@sheet, body, arguments, result) }
+
+  spec worksheet = @sheet
+  proof value_rules.no_steps_give_nothing(worksheet, body, arguments)
   var stack = List<Ratio>()
-  for step in body {
+  for done, step in body {
+    invariant identical(@sheet, worksheet) and @is_sound()
+    invariant steps_give(worksheet, body[..done], arguments, stack)
+
+    spec before = stack
     operands = stack.split_off(stack.size - step.operand_count())
-    stack.push(match step.action {
+    prove before == stack + operands
+    value = match step.action {
       :literal(literal) => literal.value
       :parameter(index) => arguments[index]
       :call(name, 0) => @values[name]
@@ -26,13 +48,26 @@ fn Calculation.follow(edit self, body: [Step], arguments: [Ratio]) -> Ratio {
       :apply(operation) => operation.calculate(operands) catch fault {
         fail Problem(step.at, fault.message)
       }
-    })
+    }
+
+    proof value_rules.next_step_gives(worksheet, body, done, arguments, stack, operands, value)
+    stack.push(value)
+  }
+
+  proof if stack.size > 0 {
+    value_rules.all_steps_give(worksheet, body, arguments, stack)
   }
 
   stack[0]
 }
 
 fn Calculation.call(edit self, name: Str, at: Span, arguments: [Ratio]) -> Ratio {
+  proved require @is_sound()
+  claim identical(@sheet, old @sheet)
+  claim if succeeds {
+    @is_sound() and call_has_value(@sheet, name, arguments, result)
+  }
+
   key: (Text, List<Ratio>) = (name, copy arguments)
   if @finished_calls.get(key) is some(value) { return value }
 
@@ -72,9 +107,16 @@ fn result_text(request: Request, value: Ratio, measures: Dimension, digits: Digi
 
 // Returns a line for each request, or fails at the first calculation that has no answer.
 pub fn evaluate(checked: Checked, digits: Digits) -> Text {
+  // Each result is what its expression is worth, whatever was calculated before it.
+  claim before result_text(request, value, _, _) {
+    has_value(checked.sheet, request.body, [], value)
+  }
+
   sheet = checked.sheet
   var values = Map<Text, Ratio>()
   for name in checked.order {
+    invariant are_right_values(sheet, values)
+
     definition = sheet.definitions[name]
     if not definition.parameters.is_empty() { continue }
     var calculation = Calculation { sheet, values }

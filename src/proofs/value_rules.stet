@@ -1,0 +1,51 @@
+// The rules one step at a time, as the evaluator's proof needs them.
+part of value_rules
+
+pub spec fn steps_give(sheet: Sheet, steps: [Step], arguments: [Ratio], stack: [Ratio]) -> Bool {
+  opaque
+  every depth: Int {
+    stack_after(sheet, depth, steps, arguments) fails :too_deep
+      or stack_after(sheet, depth, steps, arguments) returns found and found == stack
+  }
+}
+
+pub proof fn no_steps_give_nothing(sheet: Sheet, body: [Step], arguments: [Ratio]) {
+  claim steps_give(sheet, body[..0], arguments, [])
+}
+
+pub proof fn next_step_gives(
+  sheet: Sheet,
+  body: [Step],
+  done: Int,
+  arguments: [Ratio],
+  rest: [Ratio],
+  operands: [Ratio],
+  value: Ratio,
+) {
+  require 0 <= done < body.size, operands.size == body[done].operand_count()
+  require steps_give(sheet, body[..done], arguments, rest + operands)
+  require match body[done].action {
+    :literal(literal) => value == literal.value
+    :parameter(index) => arguments.get(index) == value
+    :apply(operation) => answer(operation, operands) == value
+    :call(name, _) => call_has_value(sheet, name, operands, value)
+  }
+
+  claim steps_give(sheet, body[..done + 1], arguments, rest + [value])
+
+  prove every depth: Int {
+    step_value(sheet, depth, body[done], operands, arguments) fails :too_deep
+      or step_value(sheet, depth, body[done], operands, arguments) returns found and found == value
+  }
+
+  prove body[..done + 1][..done] == body[..done]
+  prove (rest + operands)[..rest.size] == rest and (rest + operands)[rest.size..] == operands
+
+  unfold steps_give(sheet, body[..done], arguments, rest + operands)
+  unfold steps_give(sheet, body[..done + 1], arguments, rest + [value])
+}
+
+pub proof fn all_steps_give(sheet: Sheet, body: [Step], arguments: [Ratio], stack: [Ratio]) {
+  require stack.size > 0, steps_give(sheet, body, arguments, stack)
+  claim has_value(sheet, body, arguments, stack[0])
+}
