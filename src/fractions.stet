@@ -65,3 +65,24 @@ pub spec fn Fraction.times(self, other: Fraction) -> Fraction {
 }
 
 pub spec fn Fraction.minus(self, other: Fraction) -> Fraction { @plus(other.times(whole(-1))) }
+
+pub proof fn factors_cancel(a: Fraction, b: Fraction, factor: Fraction) {
+  require factor.top != 0, a.times(factor) == b.times(factor)
+  claim a == b
+
+  unfold a.times(factor)
+  unfold b.times(factor)
+  product = a.times(factor)
+  multiply_both_sides(
+    product.top * (a.bottom * factor.bottom),
+    a.top * factor.top * product.bottom,
+    b.bottom,
+  )
+  multiply_both_sides(
+    product.top * (b.bottom * factor.bottom),
+    b.top * factor.top * product.bottom,
+    a.bottom,
+  )
+  prove (a.top * b.bottom - b.top * a.bottom) * (factor.top * product.bottom) == 0
+  divisors.lowest_terms_are_unique(a.top, a.bottom, b.top, b.bottom)
+}

@@ -2,6 +2,7 @@
 // gets very long, and is then rounded as a float would be.
 import big { Integer }
 import printf
+import ./fractions { Fraction }
 import ./ratio { Ratio }
 
 // A fraction whose parts are no longer than this is well inside a float's range.
@@ -11,11 +12,22 @@ pub const out_of_range = "this number is too large, or too close to zero"
 
 pub type Digits = Int where 1 <= it <= 15
 
-pub fn is_kept_exactly(number: Ratio) -> Bool { number.bit_length() <= max_exact_bits }
+// Says that neither part is longer than 1,000 bits.
+pub spec fn is_short(number: Fraction) -> Bool {
+  big.bit_size(number.top.abs()) <= 1000 and big.bit_size(number.bottom) <= 1000
+}
+
+pub fn is_kept_exactly(number: Ratio) -> Bool {
+  claim result == is_short(number.value())
+
+  number.bit_length() <= max_exact_bits
+}
 
 // Returns the number as it's kept, or none if it's outside a float's range. The result depends
 // only on the value, and never on the units or the steps that it came from.
 pub fn kept(take number: Ratio) -> Ratio? {
+  claim if is_short(number.value()) { result == number }
+
   if is_kept_exactly(number) { number } else { Ratio.of_float(try number.to_float()) }
 }
 

@@ -161,6 +161,14 @@ pub fn Ratio.divided_by(self, divisor: Ratio) -> Ratio? {
     is_worth(quotient, @top.value() * divisor.bottom.value(), @bottom.value() * divisor.top.value())
   }
 
+  claim if result is some(quotient) { quotient.value().times(divisor.value()) == @value() } by {
+    if result is some(quotient) {
+      (found, by_value) = (quotient.value(), divisor.value())
+      unfold found.times(by_value)
+      fractions.is_the_only_form(@value(), found.top * by_value.top, found.bottom * by_value.bottom)
+    }
+  }
+
   @times(try divisor.inverse())
 }
 

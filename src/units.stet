@@ -1,7 +1,8 @@
 // Units, and the conversion of values to and from SI.
 import big { Nat }
 import ./dimension { Dimension }
-import ./numbers
+import ./fractions
+import ./numbers { is_short }
 import ./powers { Powers }
 import ./ratio { Ratio }
 
@@ -81,9 +82,64 @@ pub fn Unit.worth(self) -> Ratio? {
 }
 
 // Converts a number of these units to SI. Returns none if that's out of range.
-pub fn Unit.to_si(self, number: Ratio) -> Ratio? { numbers.kept(number.times(try @worth())) }
+pub fn Unit.to_si(self, number: Ratio) -> Ratio? {
+  claim if @worth() is some(worth) and is_short(number.value().times(worth.value())) {
+    result is some(value) and value.value() == number.value().times(worth.value())
+  }
+
+  numbers.kept(number.times(try @worth()))
+}
 
 // Converts a value in SI to a number of these units. Returns none if that's out of range.
 pub fn Unit.from_si(self, value: Ratio) -> Ratio? {
-  numbers.kept(try value.divided_by(try @worth()))
+  // Whichever unit a result is asked for in, it's the number of them that makes the same value.
+  claim every count: Ratio {
+    if @worth() is some(worth)
+        and not worth.is_zero()
+        and is_short(count.value())
+        and count.value().times(worth.value()) == value.value() {
+      result == count
+    }
+  }
+
+  size = try @worth()
+  quotient = try value.divided_by(size)
+  prove every count: Ratio {
+    if count.value().times(size.value()) == value.value() { count == quotient }
+  } by {
+    fractions.factors_cancel(count.value(), quotient.value(), size.value())
+    ratio.equal_just_if_worth_the_same(count, quotient)
+  }
+
+  numbers.kept(quotient)
+}
+
+// Converting to SI and back gives the same number, unless it's so long that it's rounded.
+pub proof fn to_si_and_back(number: Ratio, unit: Unit) {
+  claim if unit.worth() is some(worth)
+      and not worth.is_zero()
+      and is_short(number.value())
+      and is_short(number.value().times(worth.value()))
+      and unit.to_si(number) returns some(value)
+      and unit.from_si(value) returns back {
+    back == number
+  }
+}
+
+// Two ways of writing one quantity convert to the very same number, even if it's rounded.
+pub proof fn one_quantity_has_one_value(m: Ratio, first: Unit, n: Ratio, second: Unit) {
+  claim if first.worth() is some(a)
+      and second.worth() is some(b)
+      and m.value().times(a.value()) == n.value().times(b.value())
+      and first.to_si(m) returns one
+      and second.to_si(n) returns other {
+    one == other
+  }
+
+  if first.worth() is some(a)
+      and second.worth() is some(b)
+      and m.times(a) returns x
+      and n.times(b) returns y {
+    ratio.equal_just_if_worth_the_same(x, y)
+  }
 }
