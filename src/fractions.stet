@@ -86,3 +86,24 @@ pub proof fn factors_cancel(a: Fraction, b: Fraction, factor: Fraction) {
   prove (a.top * b.bottom - b.top * a.bottom) * (factor.top * product.bottom) == 0
   divisors.lowest_terms_are_unique(a.top, a.bottom, b.top, b.bottom)
 }
+
+pub spec fn Fraction.is_below(self, other: Fraction) -> Bool {
+  @top * other.bottom < other.top * @bottom
+}
+
+// Two fractions compare as any others of the same worth do.
+pub proof fn order_goes_by_worth(x: Fraction, a: Int, b: Int, y: Fraction, c: Int, d: Int) {
+  require b > 0, d > 0, x.top * b == a * x.bottom, y.top * d == c * y.bottom
+  claim x.is_below(y) == (a * d < c * b)
+
+  multiply_both_sides(x.top * b, a * x.bottom, y.bottom * d)
+  multiply_both_sides(y.top * d, c * y.bottom, x.bottom * b)
+  (gap, other_gap) = (y.top * x.bottom - x.top * y.bottom, c * b - a * d)
+  prove gap * (b * d) == other_gap * (x.bottom * y.bottom)
+  same_sign(gap, b * d, other_gap, x.bottom * y.bottom)
+}
+
+proof fn same_sign(m: Int, p: Int, n: Int, q: Int) {
+  require p > 0, q > 0, m * p == n * q
+  claim (m > 0) == (n > 0)
+}

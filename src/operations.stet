@@ -1,4 +1,5 @@
 // The operators and built-in functions: what each asks of dimensions, and what it calculates.
+import ./fractions { Fraction, whole }
 import ./numbers
 import ./ratio { Ratio }
 
@@ -43,14 +44,88 @@ pub fn built_in(name: Str) -> Operation? {
   Operation.all.first_where(operation => operation.spelling == name)
 }
 
-// Counts the steps in `value`. A count within a trillionth of a whole number is taken as that
-// number, so that the rounding error in a square root can't turn a 12 inch duct into a 13 inch one.
-fn step_count(value: Ratio, step: Ratio) -> Ratio? {
-  if step.is_negative() { return none }
-  count = try value.divided_by(step)
-  nearest = count.plus(Ratio(1, 2)).floor()
+spec fn is_within_a_trillionth(count: Fraction, number: Int) -> Bool {
+  (count.top - number * count.bottom).abs() * 1_000_000_000_000 < count.top.abs()
+}
+
+spec fn is_within_a_half(count: Fraction, number: Int) -> Bool {
+  (count.top - number * count.bottom).abs() * 2 <= count.bottom
+}
+
+fn nearest_whole(count: Ratio) -> Ratio {
+  claim result.value().bottom == 1 and is_within_a_half(count.value(), result.value().top)
+
+  raised = count.plus(Ratio(1, 2))
+  nearest = raised.floor()
+  proof {
+    (top, bottom) = (2 * count.value().top + count.value().bottom, 2 * count.value().bottom)
+    number = nearest.value().top
+    fractions.order_goes_by_worth(raised.value(), top, bottom, whole(number), number, 1)
+    fractions.order_goes_by_worth(raised.value(), top, bottom, whole(number + 1), number + 1, 1)
+  }
+
+  nearest
+}
+
+// Takes a count that's within a trillionth of a whole number as that number, so that the rounding
+// error in a square root can't turn a 12 inch duct into a 13 inch one.
+fn forgiven(count: Ratio) -> Ratio {
+  claim if result != count {
+    result.value().bottom == 1
+      and is_within_a_half(count.value(), result.value().top)
+      and is_within_a_trillionth(count.value(), result.value().top)
+  }
+
+  nearest = nearest_whole(count)
+  gap = count.minus(nearest).abs()
   slack = count.abs().times(Ratio(1, 1_000_000_000_000))
-  if count.minus(nearest).abs().is_less_than(slack) { nearest } else { count }
+  proof {
+    (top, bottom) = (count.value().top, count.value().bottom)
+    distance = (top - nearest.value().top * bottom).abs()
+    fractions.order_goes_by_worth(
+      gap.value(),
+      distance,
+      bottom,
+      slack.value(),
+      top.abs(),
+      bottom * 1_000_000_000_000,
+    )
+  }
+
+  if gap.is_less_than(slack) { nearest } else { count }
+}
+
+// Says that `number` is the next whole number up from `count`, or is all but equal to it.
+spec fn is_ceiling(number: Int, count: Fraction) -> Bool {
+  (number - 1) * count.bottom < count.top
+    and (count.top <= number * count.bottom or is_within_a_trillionth(count, number))
+}
+
+// Says that `number` is the next whole number down from `count`, or is all but equal to it.
+spec fn is_floor(number: Int, count: Fraction) -> Bool {
+  count.top < (number + 1) * count.bottom
+    and (number * count.bottom <= count.top or is_within_a_trillionth(count, number))
+}
+
+// Counts the steps in `value`. Returns none unless the step is above zero.
+fn step_count(value: Ratio, step: Ratio) -> Ratio? {
+  claim (result is none) == (step.value().top <= 0)
+  claim if result is some(count) { count.value().times(step.value()) == value.value() }
+
+  if step.is_negative() { none } else { value.divided_by(step) }
+}
+
+// A duct is never rounded up to a size that's too small by a trillionth, or a whole step too large.
+fn ceiling(count: Ratio) -> Ratio {
+  claim result.value().bottom == 1 and is_ceiling(result.value().top, count.value())
+
+  forgiven(count).negated().floor().negated()
+}
+
+fn floor(count: Ratio) -> Ratio {
+  claim result.value().bottom == 1 and is_floor(result.value().top, count.value())
+
+  forgiven(count).floor()
 }
 
 fn whole_power(base: Ratio, exponent: Ratio) -> Ratio? {
@@ -59,9 +134,47 @@ fn whole_power(base: Ratio, exponent: Ratio) -> Ratio? {
   if -limit <= count <= limit { base.pow(count) } else { none }
 }
 
+spec fn is_exact_result(operation: Operation, x: Fraction, y: Fraction, found: Fraction?) -> Bool {
+  match operation {
+    :add => found == x.plus(y)
+    :subtract => found == x.minus(y)
+    :multiply => found == x.times(y)
+    :divide => if found is some(quotient) {
+      y.top != 0 and quotient.times(y) == x
+    } else {
+      y.top == 0
+    }
+    :negate => found is some(opposite) and opposite.top == -x.top and opposite.bottom == x.bottom
+    :abs => found is some(size) and size.top == x.top.abs() and size.bottom == x.bottom
+    :min => found == if y.is_below(x) { y } else { x }
+    :max => found == if x.is_below(y) { y } else { x }
+    :round_up | :round_down if y.top <= 0 => found is none
+    :round_up => any count: Fraction, steps: Fraction {
+      count.times(y) == x
+        and steps.bottom == 1
+        and is_ceiling(steps.top, count)
+        and found == steps.times(y)
+    }
+    :round_down => any count: Fraction, steps: Fraction {
+      count.times(y) == x
+        and steps.bottom == 1
+        and is_floor(steps.top, count)
+        and found == steps.times(y)
+    }
+    :power => true  // Whole powers are only tested.
+    :sqrt | :cbrt | :ln | :log10 | :exp => found is none
+  }
+}
+
 // Returns the result if fractions alone can give it.
 fn Operation.exact(self, operands: [Ratio]) -> Ratio? {
   require operands.size == @operand_count
+  claim is_exact_result(
+    self,
+    operands[0].value(),
+    operands[operands.size - 1].value(),
+    result?.value(),
+  )
 
   x = operands[0]
   match self {
@@ -74,14 +187,19 @@ fn Operation.exact(self, operands: [Ratio]) -> Ratio? {
     :abs => x.abs()
     :min => if x.is_less_than(operands[1]) { x } else { operands[1] }
     :max => if x.is_less_than(operands[1]) { operands[1] } else { x }
-    :round_up => (try step_count(x, operands[1])).negated().floor().negated().times(operands[1])
-    :round_down => (try step_count(x, operands[1])).floor().times(operands[1])
+    :round_up => ceiling(try step_count(x, operands[1])).times(operands[1])
+    :round_down => floor(try step_count(x, operands[1])).times(operands[1])
     :sqrt | :cbrt | :ln | :log10 | :exp => none
   }
 }
 
 // Returns the result if it involves no rounding. The checker finds exponents by this.
 pub fn Operation.kept_exactly(self, operands: [Ratio]) -> Ratio? {
+  require operands.size == @operand_count
+  claim if result is some(number) {
+    is_exact_result(self, operands[0].value(), operands[operands.size - 1].value(), number.value())
+  }
+
   number = try @exact(operands)
   if numbers.is_kept_exactly(number) { number } else { none }
 }
@@ -120,8 +238,14 @@ fn Operation.approximate(self, operands: [Ratio]) -> F64 {
 
 // The operands and the result are in SI, and are as `numbers.kept` returns them.
 pub fn Operation.calculate(self, operands: [Ratio]) -> Ratio {
+  require operands.size == @operand_count
+
   // So the power that the checker tracks is the one that's calculated.
   claim if @kept_exactly(operands) is some(number) { succeeds and result == number }
+
+  // No number is made up for these.
+  claim if self is :divide and operands[1].is_zero() { fails :division_by_zero }
+  claim if self is :round_up | :round_down and operands[1].value().top <= 0 { fails :bad_step }
 
   number = @exact(operands) else Ratio.of_float(@approximate(operands)) else panic("it's finite")
   numbers.kept(number) else fail Fault.out_of_range

@@ -100,6 +100,11 @@ pub fn Ratio.new(top: Int, bottom: Int = 1) -> Ratio {
     fractions.is_the_only_form(whole(top), top, 1)
   }
 
+  claim if top == 1 { result.top.value() == 1 and result.bottom.value() == bottom } by {
+    divisors.one_is_coprime(bottom)
+    divisors.lowest_terms_are_unique(result.top.value(), result.bottom.value(), 1, bottom)
+  }
+
   reduced(Integer.from_int(top), Integer.from_int(bottom))
 }
 
@@ -113,7 +118,11 @@ pub fn Ratio.bit_length(self) -> Int {
 }
 
 pub fn Ratio.negated(self) -> Ratio {
-  claim is_worth(result, -@top.value(), @bottom.value())
+  claim result.top.value() == -@top.value() and result.bottom == @bottom
+  claim result.value() == @value().times(whole(-1)) by {
+    unfold @value().times(whole(-1))
+    fractions.is_the_only_form(result.value(), -@top.value(), @bottom.value())
+  }
 
   proof divisors.coprime_in_any_order_or_sign(@top.value(), @bottom.value())
   Ratio { top: @top.neg(), bottom: @bottom }
@@ -136,6 +145,7 @@ pub fn Ratio.minus(self, other: Ratio) -> Ratio {
     @top.value() * other.bottom.value() - other.top.value() * @bottom.value(),
     @bottom.value() * other.bottom.value(),
   )
+  claim result.value() == @value().minus(other.value())
 
   @plus(other.negated())
 }
@@ -172,9 +182,16 @@ pub fn Ratio.divided_by(self, divisor: Ratio) -> Ratio? {
   @times(try divisor.inverse())
 }
 
-pub fn Ratio.is_less_than(self, other: Ratio) -> Bool { @minus(other).is_negative() }
+pub fn Ratio.is_less_than(self, other: Ratio) -> Bool {
+  claim result == @value().is_below(other.value())
+
+  @top.mul(other.bottom).compare(other.top.mul(@bottom)) < 0
+}
 
 pub fn Ratio.floor(self) -> Ratio {
+  claim result.bottom.value() == 1
+  claim 0 <= @top.value() - result.top.value() * @bottom.value() < @bottom.value()
+
   division = @top.div_rem_floor(@bottom) else panic("a denominator isn't zero")
   Ratio.of_integer(division.quotient)
 }
