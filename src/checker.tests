@@ -50,6 +50,8 @@ test "only a plain number can have an exponent that isn't an exact fraction" {
 }
 
 test "an exponent stops being exact once a part of it is longer than 1,000 bits" {
+  expect headline("show (2 [m])^1.{"0".repeat(310)}1")
+    .starts_with("w:1:13: error: `^` needs a dimensionless base")
   expect verdict("show (2 [m])^(2^999 / 2^998)") == "length^2"
   expect headline("show (2 [m])^(2^1000 / 2^999)")
     .starts_with("w:1:13: error: `^` needs a dimensionless base")
@@ -160,4 +162,13 @@ test "two calls that pass different unknown exponents needn't have the same dime
 
 test "any power of a plain number is plain, even with no call" {
   expect headline("f(n) = 2^n + 1 [m]").starts_with("w:1:12: error: `+`")
+}
+
+test "a formula on its own is checked with what's been learned of its parameters" {
+  expect headline("f(x, n) = ln(x) * x^n + 1 [m]").starts_with("w:1:23: error: `+`")
+  expect headline("f(n) = (2 [m])^(n * pi)")
+    .starts_with("w:1:15: error: `^` needs a dimensionless base")
+  report = verdict("total(a, b) = a + b\nf(x) = (x + 1 [m]) * total(x, 1 [s])")
+  expect report.contains("left:  length\n  right: time\n")
+  expect report.contains("in the call total(a: length, b: time)")
 }

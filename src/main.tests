@@ -9,6 +9,8 @@ test "a worksheet comes from a file or from standard input" with scenarios {
   with_tool(() => {
     expect run_command("a.air") == CommandResult { stdout: "d = 39.3701 [in]\n" }
     expect run_command("a.air --digits 3") == CommandResult { stdout: "d = 39.4 [in]\n" }
+    expect run_command("a.air --digits 15")
+      == CommandResult { stdout: "d = 39.3700787401575 [in]\n" }
     expect run_command("-", input: "\u{feff}show 1\r\n") == CommandResult { stdout: "1 = 1\n" }
     expect run_command("-", input: "") == CommandResult {}
   })

@@ -35,3 +35,15 @@ test "calls have a limit on their depth, and named values don't" {
   expect outcome(formulas).ends_with("formulas call one another more than 1000 deep here")
   expect outcome(values).ends_with("v1000 v1001")
 }
+
+test "calls may go exactly 1,000 deep, and start again at a named value" {
+  var source = "f1(x) = x\nv = f1000(1)\nw = g(1)\ng(x) = v * x\n"
+  for i in 2..=1000 { source.add("f{i}(x) = f{i - 1}(x)\n") }
+  expect outcome(source).ends_with("f1000 v g w")
+}
+
+test "a short chain of values adds no depth either" {
+  var source = "v = 1\nf1(x) = v\n"
+  for i in 2..=1000 { source.add("f{i}(x) = f{i - 1}(x)\n") }
+  expect outcome(source).ends_with("f999 f1000")
+}

@@ -2,6 +2,7 @@ test "a numeral is read exactly" {
   expect parse("0.1") == Ratio(1, 10)
   expect parse(".5") == Ratio(1, 2)
   expect parse("1.5E-3") == Ratio(3, 2000)
+  expect parse("0.123456789012345678") == Ratio(123_456_789_012_345_678, 1_000_000_000_000_000_000)
   expect parse("25e+1") == Ratio(250)
   expect parse("0e99999999999999999999") == Ratio(0)
 }

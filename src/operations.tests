@@ -21,6 +21,7 @@ test "each operation" {
   expect result(:power, "0 0.5") == "0"
   expect result(:power, "1.0009765625 1000") == "2.65404787102"
   expect result(:power, "-1 100000000000000000001") == "-1"
+  expect result(:power, "-1 100000000000000000000") == "1"
   expect result(:sqrt, "2") == "1.41421356237"
   expect result(:cbrt, "-27") == "-3"
   expect result(:abs, "-2") == "2"

@@ -62,6 +62,37 @@ test "every built-in unit has its published size" {
   for (name, size) in published { expect meaning("[{name}]") == size }
 }
 
+// Seven digits would miss a slip further on. These are the sizes that aren't short decimals, worked
+// out from the units' definitions.
+test "the longer sizes are right to 15 digits" {
+  sizes: List<(Str, Str)> = [
+    ("lb", "0.45359237"),
+    ("degR", "0.555555555555556"),
+    ("gal", "0.003785411784"),
+    ("cfm", "0.0004719474432"),
+    ("lbf", "4.4482216152605"),
+    ("psi", "6894.75729316836"),
+    ("inH2O", "249.08891"),
+    ("inwg", "249.08891"),
+    ("inHg", "3386.388640341"),
+    ("Btu", "1055.05585262"),
+    ("hp", "745.69987158227"),
+  ]
+  known = UnitTable.built_in()
+  for (name, size) in sizes {
+    expect known.by_name[name].worth().map(worth => numbers.format(worth, 15)) == size
+  }
+}
+
+test "the unit that a result is printed in by default is SI's" {
+  known = UnitTable.built_in()
+  var input = Stream("[kg^{each(0, 1)}*m^{each(-3..=3)}*s^{each(-3..=0)}]")
+  measures = known.read(edit input).dimension
+  input = Stream("[{dimension.standard_unit(measures) else "1"}]")
+  printed = known.read(edit input)
+  expect printed.dimension == measures and printed.worth() == Ratio(1)
+}
+
 test "units combine" {
   expect meaning("[L/s/m^2]") == "0.001 m/s"
   expect meaning("[kJ/(kg*K)]") == "1000 m^2/(s^2*K)"

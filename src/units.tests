@@ -25,6 +25,20 @@ test "one quantity converts to one number, even under a root" (size: Count, numb
     == meters(size).pow(root).to_si(Ratio(Int(number) * 3))
 }
 
+test "a root is taken exactly of any prime's square, up to 10,000" {
+  prime = each(2, 101, 9973)
+  expect meters(prime * prime * 10_007).pow(Ratio(1, 2)).to_si(Ratio(1))
+    == meters(10_007).pow(Ratio(1, 2)).to_si(Ratio(prime))
+}
+
+test "combining units combines their sizes" (a: (Count, Count), b: (Count, Count), power: i8) {
+  (first, second) = (meters(a.0, a.1), meters(b.0, b.1))
+  expect first.times(second).worth() == Ratio(a.0 * b.0, a.1 * b.1)
+  expect first.divided_by(second).worth() == Ratio(a.0 * b.1, a.1 * b.0)
+  expect first.pow(Ratio(power)).worth() == Ratio(a.0, a.1).pow(power)
+  expect first.pow(Ratio(power, 3)).pow(Ratio(3)).worth() == Ratio(a.0, a.1).pow(power)
+}
+
 test "a root of a unit has the right size" {
   unit = meters(254, 10_000).pow(Ratio(-13, 20))
   expect not unit.is_exact()
