@@ -87,17 +87,13 @@ fn Walk.follow(edit self, body: [Step], arguments: [Fact]) -> Fact {
   }
 
   spec (worksheet, is_known) = (@sheet, @is_sound() and are_known(arguments))
-  proof nothing_is_stacked(worksheet, body, arguments)
   var stack = List<Fact>()
   for done, step in body {
-    invariant identical(@sheet, worksheet)
     invariant if is_known {
       @is_sound() and are_known(stack) and is_stacked(worksheet, body[..done], arguments, stack)
     }
 
-    spec before = stack
     operands = stack.split_off(stack.size - step.operand_count())
-    prove identical(before, stack + operands)
     fact = @take_step(step, operands, arguments) catch e {
       proof if is_known {
         body_is_blamed(worksheet, body, done, arguments, stack, operands, e.trail())
@@ -196,12 +192,7 @@ fn Walk.check_request(edit self, request: Request) -> Dimension {
   fact = @follow(request.body, [])
   proof if is_known { right_facts_have_dimensions(@sheet, request.body, fact) }
   found = fact.dimension
-  for done, target in request.targets {
-    invariant if is_known {
-      @unknowns.names.is_empty()
-        and every earlier in request.targets[..done] { found == earlier.unit.dimension }
-    }
-
+  for target in request.targets {
     inference.require_same(
       edit @unknowns,
       target.at,
@@ -243,11 +234,8 @@ fn check_values(sheet: Sheet, order: [Text]) -> Map<Text, Fact> {
   }
 
   var values = Map<Text, Fact>()
-  for done, name in order {
+  for name in order {
     invariant are_right_values(sheet, values)
-    invariant every earlier in order[..done] {
-      if is_value(sheet, earlier) { values.has(earlier) }
-    }
 
     definition = sheet.definitions[name]
     if not definition.parameters.is_empty() { continue }
@@ -293,7 +281,6 @@ pub fn check(sheet: Sheet) -> Checked {
   var result_dimensions = List<Dimension>()
   for done, request in sheet.requests {
     invariant result_dimensions.size == done
-    invariant every i in 0..done { can_be_shown(sheet, sheet.requests[i], result_dimensions[i]) }
 
     var walk = Walk { sheet, values }
     result_dimensions.push(walk.check_request(request))

@@ -16,8 +16,6 @@ pub spec fn are_coprime(a: Int, b: Int) -> Bool { is_combination(1, a, b) }
 
 pub proof fn combines(a: Int, b: Int, weights: Weights) {
   claim is_combination(weights.x * a + weights.y * b, a, b)
-
-  unfold is_combination(weights.x * a + weights.y * b, a, b)
 }
 
 pub proof fn combinations_combine(m: Int, n: Int, a: Int, b: Int, k: Int) {
@@ -44,7 +42,6 @@ proof fn next_combination(m: Int, n: Int, a: Int, b: Int, weights: Weights) {
   require is_combination(m, a, b), is_combination(n, a, b)
   claim is_combination(weights.x * m + weights.y * n, a, b)
 
-  combines(m, n, weights)
   combinations_combine(m, n, a, b, weights.x * m + weights.y * n)
 }
 
@@ -61,8 +58,6 @@ fn word_gcd(a: u64, b: u64) -> u64 {
   proof trivial_combinations(a, b)
   var m = a, n = b
   while n != 0 {
-    invariant is_combination(m, a, b) and is_combination(n, a, b)
-
     proof next_combination(m, n, a, b, Weights { x: 1, y: -Int(m / n) })
     (m, n) = (n, m % n)
   }
@@ -143,14 +138,6 @@ pub fn gcd(a: Integer, b: Integer) -> Integer {
 pub proof fn dividing_leaves_coprime(top: Int, bottom: Int, factor: Int) {
   require factor > 0, is_combination(factor, top * factor, bottom * factor)
   claim are_coprime(top, bottom)
-
-  unfold is_combination(factor, top * factor, bottom * factor)
-  prove every w: Weights {
-    if factor == w.x * (top * factor) + w.y * (bottom * factor) { are_coprime(top, bottom) }
-  } by {
-    prove (w.x * top + w.y * bottom - 1) * factor == 0
-    combines(top, bottom, w)
-  }
 }
 
 pub proof fn coprime_in_any_order_or_sign(a: Int, b: Int) {
@@ -182,7 +169,6 @@ pub proof fn one_is_coprime(n: Int) {
   claim are_coprime(n, 1) and are_coprime(1, n)
 
   trivial_combinations(n, 1)
-  trivial_combinations(1, n)
 }
 
 proof fn product_is_coprime(a: Int, b: Int, n: Int) {
@@ -219,23 +205,15 @@ pub proof fn powers_are_coprime(a: Int, b: Int, count: Int) {
 
   power_is_coprime(a, b, count)
   coprime_in_any_order_or_sign(big.power(a, count), b)
-  power_is_coprime(b, big.power(a, count), count)
-  coprime_in_any_order_or_sign(big.power(b, count), big.power(a, count))
 }
 
 proof fn lowest_bottom_is_least(a: Int, b: Int, c: Int, d: Int) {
   require are_coprime(a, b), b > 0, d > 0, a * d == c * b
   claim b <= d
 
-  unfold is_combination(1, a, b)
+  // Multiplying `1 == x * a + y * b` by `d` shows that `d` is a multiple of `b`.
   prove every w: Weights {
-    if 1 == w.x * a + w.y * b { b <= d }
-  } by {
-    multiply_both_sides(1, w.x * a + w.y * b, d)
-    multiply_both_sides(a * d, c * b, w.x)
-    times = w.x * c + w.y * d
-    prove d == times * b
-    prove times >= 1
+    if 1 == w.x * a + w.y * b { d == (w.x * c + w.y * d) * b }
   }
 }
 

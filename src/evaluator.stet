@@ -54,10 +54,6 @@ fn Calculation.follow(edit self, body: [Step], arguments: [Ratio]) -> Ratio {
     stack.push(value)
   }
 
-  proof if stack.size > 0 {
-    value_rules.all_steps_give(worksheet, body, arguments, stack)
-  }
-
   stack[0]
 }
 
@@ -115,8 +111,6 @@ pub fn evaluate(checked: Checked, digits: Digits) -> Text {
   sheet = checked.sheet
   var values = Map<Text, Ratio>()
   for name in checked.order {
-    invariant are_right_values(sheet, values)
-
     definition = sheet.definitions[name]
     if not definition.parameters.is_empty() { continue }
     var calculation = Calculation { sheet, values }

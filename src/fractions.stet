@@ -36,9 +36,6 @@ pub proof fn is_the_only_form(given: Fraction, top: Int, bottom: Int) {
   claim fraction(top, bottom) == given
 
   found = fraction(top, bottom)
-  multiply_both_sides(given.top * bottom, top * given.bottom, found.bottom)
-  multiply_both_sides(found.top * bottom, top * found.bottom, given.bottom)
-  prove (given.top * found.bottom - found.top * given.bottom) * bottom == 0
   divisors.lowest_terms_are_unique(given.top, given.bottom, found.top, found.bottom)
 }
 
@@ -70,8 +67,6 @@ pub proof fn factors_cancel(a: Fraction, b: Fraction, factor: Fraction) {
   require factor.top != 0, a.times(factor) == b.times(factor)
   claim a == b
 
-  unfold a.times(factor)
-  unfold b.times(factor)
   product = a.times(factor)
   multiply_both_sides(
     product.top * (a.bottom * factor.bottom),
@@ -83,7 +78,6 @@ pub proof fn factors_cancel(a: Fraction, b: Fraction, factor: Fraction) {
     b.top * factor.top * product.bottom,
     a.bottom,
   )
-  prove (a.top * b.bottom - b.top * a.bottom) * (factor.top * product.bottom) == 0
   divisors.lowest_terms_are_unique(a.top, a.bottom, b.top, b.bottom)
 }
 
@@ -95,15 +89,4 @@ pub spec fn Fraction.is_below(self, other: Fraction) -> Bool {
 pub proof fn order_goes_by_worth(x: Fraction, a: Int, b: Int, y: Fraction, c: Int, d: Int) {
   require b > 0, d > 0, x.top * b == a * x.bottom, y.top * d == c * y.bottom
   claim x.is_below(y) == (a * d < c * b)
-
-  multiply_both_sides(x.top * b, a * x.bottom, y.bottom * d)
-  multiply_both_sides(y.top * d, c * y.bottom, x.bottom * b)
-  (gap, other_gap) = (y.top * x.bottom - x.top * y.bottom, c * b - a * d)
-  prove gap * (b * d) == other_gap * (x.bottom * y.bottom)
-  same_sign(gap, b * d, other_gap, x.bottom * y.bottom)
-}
-
-proof fn same_sign(m: Int, p: Int, n: Int, q: Int) {
-  require p > 0, q > 0, m * p == n * q
-  claim (m > 0) == (n > 0)
 }

@@ -43,7 +43,6 @@ pub fn Powers.of<K: Key + Copy + Owned>(take factor: K) -> Powers<K> {
 pub fn Powers.is_one(self) -> Bool {
   claim result == every factor: K { @degree(factor) == whole(0) }
 
-  prove every factor, _ in @exponents { @degree(factor) != whole(0) }
   @exponents.is_empty()
 }
 

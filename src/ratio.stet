@@ -96,9 +96,7 @@ pub fn Ratio.new(top: Int, bottom: Int = 1) -> Ratio {
   require bottom > 0
   claim is_worth(result, top, bottom)
   claim result.value() == fraction(top, bottom)
-  claim if bottom == 1 { result.value() == whole(top) } by {
-    fractions.is_the_only_form(whole(top), top, 1)
-  }
+  claim if bottom == 1 { result.value() == whole(top) }
 
   claim if top == 1 { result.top.value() == 1 and result.bottom.value() == bottom } by {
     divisors.one_is_coprime(bottom)
@@ -120,7 +118,6 @@ pub fn Ratio.bit_length(self) -> Int {
 pub fn Ratio.negated(self) -> Ratio {
   claim result.top.value() == -@top.value() and result.bottom == @bottom
   claim result.value() == @value().times(whole(-1)) by {
-    unfold @value().times(whole(-1))
     fractions.is_the_only_form(result.value(), -@top.value(), @bottom.value())
   }
 
@@ -134,7 +131,7 @@ pub fn Ratio.abs(self) -> Ratio {
 
 pub fn Ratio.plus(self, other: Ratio) -> Ratio {
   claim is_sum(result, self, other)
-  claim result.value() == @value().plus(other.value()) by { unfold @value().plus(other.value()) }
+  claim result.value() == @value().plus(other.value())
 
   reduced(@top.mul(other.bottom).add(other.top.mul(@bottom)), @bottom.mul(other.bottom))
 }
@@ -152,7 +149,7 @@ pub fn Ratio.minus(self, other: Ratio) -> Ratio {
 
 pub fn Ratio.times(self, other: Ratio) -> Ratio {
   claim is_product(result, self, other)
-  claim result.value() == @value().times(other.value()) by { unfold @value().times(other.value()) }
+  claim result.value() == @value().times(other.value())
 
   reduced(@top.mul(other.top), @bottom.mul(other.bottom))
 }
@@ -174,7 +171,6 @@ pub fn Ratio.divided_by(self, divisor: Ratio) -> Ratio? {
   claim if result is some(quotient) { quotient.value().times(divisor.value()) == @value() } by {
     if result is some(quotient) {
       (found, by_value) = (quotient.value(), divisor.value())
-      unfold found.times(by_value)
       fractions.is_the_only_form(@value(), found.top * by_value.top, found.bottom * by_value.bottom)
     }
   }

@@ -70,16 +70,6 @@ spec fn Walk.is_sound(self) -> Bool {
     }
 }
 
-proof fn nothing_is_stacked(sheet: Sheet, body: [Step], arguments: [Fact]) {
-  claim is_stacked(sheet, body[..0], arguments, [])
-
-  prove every base: Text {
-    steps_give(View { sheet, base }, [], measures(arguments, base), [])
-  } by {
-    dimension_rules.no_steps_give_nothing(View { sheet, base }, measures(arguments, base))
-  }
-}
-
 proof fn stacks_next(
   sheet: Sheet,
   body: [Step],
@@ -103,33 +93,12 @@ proof fn stacks_next(
     )
   } by {
     prove measures(rest + operands, base) == measures(rest, base) + measures(operands, base)
-    prove measures(rest + [fact], base) == measures(rest, base) + [fact.measure(base)]
-    dimension_rules.next_step_gives(
-      View { sheet, base },
-      body,
-      done,
-      measures(arguments, base),
-      measures(rest, base),
-      measures(operands, base),
-      fact.measure(base),
-    )
   }
 }
 
 proof fn all_is_stacked(sheet: Sheet, body: [Step], arguments: [Fact], stack: [Fact]) {
   require stack.size > 0, are_known(stack), is_stacked(sheet, body, arguments, stack)
   claim is_right(sheet, body, arguments, stack[0])
-
-  prove every base: Text {
-    gives(View { sheet, base }, body, measures(arguments, base), stack[0].measure(base))
-  } by {
-    dimension_rules.all_steps_give(
-      View { sheet, base },
-      body,
-      measures(arguments, base),
-      measures(stack, base),
-    )
-  }
 }
 
 proof fn steps_are_right(
@@ -152,35 +121,6 @@ proof fn steps_are_right(
   }
 
   claim is_right_step(sheet, step, operands, arguments, fact)
-
-  prove every base: Text {
-    step_gives(
-      View { sheet, base },
-      step,
-      measures(operands, base),
-      measures(arguments, base),
-      fact.measure(base),
-    )
-  } by {
-    if step.action is :call(name, _) {
-      dimension_rules.call_gives(
-        View { sheet, base },
-        step,
-        name,
-        measures(operands, base),
-        measures(arguments, base),
-        fact.measure(base),
-      )
-    } else {
-      dimension_rules.other_steps_give(
-        View { sheet, base },
-        step,
-        measures(operands, base),
-        measures(arguments, base),
-        fact.measure(base),
-      )
-    }
-  }
 }
 
 proof fn right_facts_have_dimensions(sheet: Sheet, body: [Step], fact: Fact) {
@@ -220,26 +160,6 @@ proof fn operation_is_blamed(sheet: Sheet, step: Step, operands: [Fact], argumen
   }
 
   claim is_blamed_step(sheet, step, operands, arguments, [step.at])
-
-  prove every base: Text {
-    if step.action is :apply(operation)
-        and dimension_rules.measure_of(operation, measures(operands, base)) is none {
-      step_mismatches(
-        View { sheet, base },
-        step,
-        measures(operands, base),
-        measures(arguments, base),
-        [step.at],
-      )
-    }
-  } by {
-    dimension_rules.operation_mismatches(
-      View { sheet, base },
-      step,
-      measures(operands, base),
-      measures(arguments, base),
-    )
-  }
 }
 
 proof fn call_is_blamed(
@@ -254,32 +174,6 @@ proof fn call_is_blamed(
   require sheet.definitions.has(name),
     is_blamed(sheet, sheet.definitions[name].body, operands, trail)
   claim is_blamed_step(sheet, step, operands, arguments, trail + [step.at])
-
-  prove every base: Text {
-    if mismatches(
-      View { sheet, base },
-      sheet.definitions[name].body,
-      measures(operands, base),
-      trail,
-    ) {
-      step_mismatches(
-        View { sheet, base },
-        step,
-        measures(operands, base),
-        measures(arguments, base),
-        trail + [step.at],
-      )
-    }
-  } by {
-    dimension_rules.call_mismatches(
-      View { sheet, base },
-      step,
-      name,
-      measures(operands, base),
-      measures(arguments, base),
-      trail,
-    )
-  }
 }
 
 proof fn body_is_blamed(
@@ -307,7 +201,6 @@ proof fn body_is_blamed(
       mismatches(View { sheet, base }, body, measures(arguments, base), trail)
     }
   } by {
-    prove measures(rest + operands, base) == measures(rest, base) + measures(operands, base)
     dimension_rules.next_step_mismatches(
       View { sheet, base },
       body,

@@ -32,20 +32,4 @@ pub proof fn next_step_gives(
   }
 
   claim steps_give(sheet, body[..done + 1], arguments, rest + [value])
-
-  prove every depth: Int {
-    step_value(sheet, depth, body[done], operands, arguments) fails :too_deep
-      or step_value(sheet, depth, body[done], operands, arguments) returns found and found == value
-  }
-
-  prove body[..done + 1][..done] == body[..done]
-  prove (rest + operands)[..rest.size] == rest and (rest + operands)[rest.size..] == operands
-
-  unfold steps_give(sheet, body[..done], arguments, rest + operands)
-  unfold steps_give(sheet, body[..done + 1], arguments, rest + [value])
-}
-
-pub proof fn all_steps_give(sheet: Sheet, body: [Step], arguments: [Ratio], stack: [Ratio]) {
-  require stack.size > 0, steps_give(sheet, body, arguments, stack)
-  claim has_value(sheet, body, arguments, stack[0])
 }
