@@ -200,6 +200,11 @@ pub fn Operation.kept_exactly(self, operands: [Ratio]) -> Ratio? {
     is_exact_result(self, operands[0].value(), operands[operands.size - 1].value(), number.value())
   }
 
+  // The dimension rules call this too, so it mustn't give up on a short fraction.
+  claim if @exact(operands) is some(number) {
+    result == if numbers.is_short(number.value()) { number } else { none }
+  }
+
   number = try @exact(operands)
   if numbers.is_kept_exactly(number) { number } else { none }
 }
