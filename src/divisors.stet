@@ -187,6 +187,50 @@ proof fn product_is_coprime(a: Int, b: Int, n: Int) {
   }
 }
 
+pub spec fn divides(factor: Int, n: Int) -> Bool { is_combination(n, factor, 0) }
+
+pub proof fn divides_its_multiple(factor: Int, count: Int) {
+  claim divides(factor, factor * count)
+
+  combines(factor, 0, Weights { x: count, y: 0 })
+}
+
+proof fn factors_are_coprime(m: Int, n: Int, a: Int, b: Int) {
+  require are_coprime(a, b), divides(m, a), divides(n, b)
+  claim are_coprime(m, n)
+
+  trivial_combinations(m, n)
+  combines(m, n, Weights { x: 0, y: 0 })
+  combinations_combine(m, 0, m, n, a)
+  combinations_combine(n, 0, m, n, b)
+  combinations_combine(a, b, m, n, 1)
+}
+
+// Multiplies a/b by c/d, once a/d has been reduced to p/q, and c/b to r/s.
+pub proof fn canceling_across_leaves_coprime(
+  a: Int,
+  b: Int,
+  c: Int,
+  d: Int,
+  p: Int,
+  q: Int,
+  r: Int,
+  s: Int,
+) {
+  require are_coprime(a, b), are_coprime(c, d), are_coprime(p, q), are_coprime(r, s)
+  require divides(p, a), divides(q, d), divides(r, c), divides(s, b)
+  claim are_coprime(p * r, q * s)
+
+  factors_are_coprime(p, s, a, b)
+  factors_are_coprime(r, q, c, d)
+  product_is_coprime(p, r, q)
+  product_is_coprime(p, r, s)
+  coprime_in_any_order_or_sign(p * r, q)
+  coprime_in_any_order_or_sign(p * r, s)
+  product_is_coprime(q, s, p * r)
+  coprime_in_any_order_or_sign(q * s, p * r)
+}
+
 proof fn power_is_coprime(a: Int, n: Int, count: Int) {
   require are_coprime(a, n)
   decreases count

@@ -1,7 +1,7 @@
 // Exact fractions of any size. They hold both the exponents of dimensions and the worksheet's
 // values.
 import big { Integer }
-import ./divisors { are_coprime }
+import ./divisors { are_coprime, divides }
 import ./fractions { Fraction, fraction, whole }
 
 // A fraction is always in lowest terms, so `==` compares values.
@@ -78,10 +78,16 @@ fn reduced(take top: Integer, take bottom: Integer) -> Ratio {
     fractions.is_the_only_form(result.value(), top.value(), bottom.value())
   }
 
+  claim divides(result.top.value(), top.value()) and divides(result.bottom.value(), bottom.value())
+
+  proof divisors.divides_its_multiple(top.value(), 1)
+  proof divisors.divides_its_multiple(bottom.value(), 1)
   factor = divisors.gcd(top, bottom)
   if factor.to_int() == 1 { return Ratio { top, bottom } }
   (least_top, least_bottom) = (divide_evenly(top, factor), divide_evenly(bottom, factor))
   proof divisors.dividing_leaves_coprime(least_top.value(), least_bottom.value(), factor.value())
+  proof divisors.divides_its_multiple(least_top.value(), factor.value())
+  proof divisors.divides_its_multiple(least_bottom.value(), factor.value())
   Ratio { top: least_top, bottom: least_bottom }
 }
 
@@ -149,9 +155,26 @@ pub fn Ratio.minus(self, other: Ratio) -> Ratio {
 
 pub fn Ratio.times(self, other: Ratio) -> Ratio {
   claim is_product(result, self, other)
-  claim result.value() == @value().times(other.value())
+  claim result.value() == @value().times(other.value()) by {
+    fractions.is_the_only_form(
+      result.value(),
+      @top.value() * other.top.value(),
+      @bottom.value() * other.bottom.value(),
+    )
+  }
 
-  reduced(@top.mul(other.top), @bottom.mul(other.bottom))
+  // Canceling first is quicker, since it looks for common factors in shorter numbers.
+  (first, second) = (reduced(copy @top, other.bottom), reduced(other.top, copy @bottom))
+  proof {
+    (a, b, c, d) = (@top.value(), @bottom.value(), other.top.value(), other.bottom.value())
+    (p, q, r, s) =
+      (first.top.value(), first.bottom.value(), second.top.value(), second.bottom.value())
+    divisors.canceling_across_leaves_coprime(a, b, c, d, p, q, r, s)
+    multiply_both_sides(p * d, a * q, r * b)
+    multiply_both_sides(r * b, c * s, a * q)
+  }
+
+  Ratio { top: first.top.mul(second.top), bottom: first.bottom.mul(second.bottom) }
 }
 
 // Returns none for zero.
