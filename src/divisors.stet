@@ -221,6 +221,7 @@ pub proof fn canceling_across_leaves_coprime(
   require divides(p, a), divides(q, d), divides(r, c), divides(s, b)
   claim are_coprime(p * r, q * s)
 
+  // Each of the top factors is coprime to each of the bottom ones, and so their products are.
   factors_are_coprime(p, s, a, b)
   factors_are_coprime(r, q, c, d)
   product_is_coprime(p, r, q)

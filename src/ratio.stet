@@ -80,8 +80,6 @@ fn reduced(take top: Integer, take bottom: Integer) -> Ratio {
 
   claim divides(result.top.value(), top.value()) and divides(result.bottom.value(), bottom.value())
 
-  proof divisors.divides_its_multiple(top.value(), 1)
-  proof divisors.divides_its_multiple(bottom.value(), 1)
   factor = divisors.gcd(top, bottom)
   if factor.to_int() == 1 { return Ratio { top, bottom } }
   (least_top, least_bottom) = (divide_evenly(top, factor), divide_evenly(bottom, factor))
@@ -104,10 +102,7 @@ pub fn Ratio.new(top: Int, bottom: Int = 1) -> Ratio {
   claim result.value() == fraction(top, bottom)
   claim if bottom == 1 { result.value() == whole(top) }
 
-  claim if top == 1 { result.top.value() == 1 and result.bottom.value() == bottom } by {
-    divisors.one_is_coprime(bottom)
-    divisors.lowest_terms_are_unique(result.top.value(), result.bottom.value(), 1, bottom)
-  }
+  claim if top == 1 { result.top.value() == 1 and result.bottom.value() == bottom }
 
   reduced(Integer.from_int(top), Integer.from_int(bottom))
 }
@@ -170,7 +165,6 @@ pub fn Ratio.times(self, other: Ratio) -> Ratio {
     (p, q, r, s) =
       (first.top.value(), first.bottom.value(), second.top.value(), second.bottom.value())
     divisors.canceling_across_leaves_coprime(a, b, c, d, p, q, r, s)
-    multiply_both_sides(p * d, a * q, r * b)
     multiply_both_sides(r * b, c * s, a * q)
   }
 
