@@ -45,6 +45,11 @@ test "a value that could be read in two ways is refused" {
     == "^: it's unclear whether this power is of the unit or the whole value"
 }
 
+test "a unit after a power of ten isn't taken into the exponent" {
+  expect complaint("humidity = 2 * 10^1 [g/kg]")
+    == "^: it's unclear whether the unit belongs to this exponent or the whole value"
+}
+
 test "mistakes in an expression" {
   expect complaint("a = 5 in") == "in: a unit goes in brackets, as in `5 [in]`"
   expect complaint("a = b [m]") == "[: a unit can only follow a number, as in `x * 1 [m]`"
