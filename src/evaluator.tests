@@ -80,6 +80,16 @@ test "a size that's a millionth of an inch over is rounded up" {
   expect outcome("d = round_up(12.000001 [in], 1 [in])\nshow d in [in]") == "d = 13 [in]"
 }
 
+test "a unit at the end of a number that's written with an operator is that whole number's" {
+  (first, second) = (each("3", "-3", "5 * 3"), each("2", "-2", "--2"))
+  (operator, unit) = (each("*", "/", "^", "^1^"), each("[g/kg]", "[in]"))
+  number = "{first}{operator}{second}"
+  found = outcome("a = {number} {unit}\nshow a")
+  if operator == "*" or not found.contains("error: it's unclear whether the unit") {
+    expect found == outcome("a = ({number}) * 1 {unit}\nshow a")
+  }
+}
+
 // The rest compares generated worksheets with a plain model, which calls none of the program.
 
 // Each spelling in a row is the same quantity.
