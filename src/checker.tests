@@ -43,7 +43,8 @@ test "an exponent can be named, or passed to a formula" {
 }
 
 test "only a plain number can have an exponent that isn't an exact fraction" {
-  exponent = each("pi", "sqrt(2)", "(1 [m] / 2 [m])", "(1/0)", "(1 + 1e-305)", "1 [in^0.5/ft^0.5]")
+  exponent =
+    each("pi", "sqrt(2)", "(1 [m] / 2 [m])", "(1/0)", "(1 + 1e-305)", "(1 [in^0.5/ft^0.5])")
   expect verdict("show 2^{exponent}") == "dimensionless"
   expect headline("show (2 [m])^{exponent}")
     .starts_with("w:1:13: error: `^` needs a dimensionless base")

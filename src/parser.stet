@@ -121,7 +121,7 @@ fn Parser.read_sum(edit self) {
 fn Parser.read_product(edit self) {
   var is_after_number = @read_factor()
   loop {
-    if is_after_number and @input.is_at_denominator() and @input.ahead(2).text == "[" {
+    if is_after_number and @input.has_quantity_after("/") {
       fail Problem(@input.peek().at, "it's unclear whether the unit is above or below this `/`", [
         "Write `3/4 * 1 [in]` for three quarters of an inch, or `3/(4 [in])` to divide by 4 inches.",
       ])
@@ -145,6 +145,14 @@ fn Parser.read_factor(edit self) -> Bool {
 
   is_number = @input.peek().kind == :number and @input.ahead(1).text != "["
   @read_operand()
+  if @input.has_quantity_after("^") {
+    fail Problem(
+      @input.peek().at,
+      "it's unclear whether the unit belongs to this exponent or the whole value",
+      ["Write `1e-5 [Pa*s]` or `10^-5 * 1 [Pa*s]`, or else put the exponent in parentheses."],
+    )
+  }
+
   (operation, at) = @eat_operator([:power]) else return is_number
   _ = @read_factor()
   @emit(operation, at)

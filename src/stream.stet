@@ -30,6 +30,14 @@ pub fn Stream.eat(edit self, text: Str) -> Bool {
 // Says whether a `/` and a number come next.
 pub fn Stream.is_at_denominator(self) -> Bool { @peek().text == "/" and @ahead(1).kind == :number }
 
+// Says whether `operator` comes next, and then a number with a unit, with or without a sign.
+pub fn Stream.has_quantity_after(self, operator: Str) -> Bool {
+  if @peek().text != operator { return false }
+  var count: Size = 1
+  while @ahead(count).text == "-" { count += 1 }
+  @ahead(count).kind == :number and @ahead(count + 1).text == "["
+}
+
 pub fn Stream.expected(self, what: Str) -> Problem {
   token = @peek()
   found = if token.kind == :line_end { "the end of the line" } else { "`{token.text}`" }
