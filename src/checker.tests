@@ -126,6 +126,15 @@ test "calls that double at each level are checked quickly" {
   expect verdict(source) == "length"
 }
 
+test "formulas that pass an exponent on to two others are checked quickly" {
+  var source = "show f30(1 [m], 2)\nf0(x, n) = x^n\nf1(x, n) = x^n\n"
+  for i in 2..=30 {
+    source.add("f{i}(x, n) = max(f{i - 1}(x, n), f{i - 2}(x, n))\n")
+  }
+
+  expect verdict(source) == "length^2"
+}
+
 test "a formula that could never work is refused, even with no call" {
   expect verdict("total(a, b) = a + b\ngrow(x) = total(x, x * 1 [m])") == """
     w:1:17: error: `+` needs two values of the same dimension
