@@ -135,6 +135,18 @@ test "formulas that pass an exponent on to two others are checked quickly" {
   expect verdict(source) == "length^2"
 }
 
+// The real calls all pass 1, so only the check of each formula on its own could be slow.
+test "layers of formulas are checked quickly, whatever each passes to the next" {
+  passed = ["x", "x * x", "sqrt(x)", "x^n", "x^(n + 1)", "below(x, n)"]
+  layer = "below({passed[each(0..6)]}, n) {each("*", "/")} below({passed[each(0..6)]}, n)"
+  var source = "show f40(1, 1)\nf0(x, n) = {each("x", "x^n")}\n"
+  for i in 1..=40 {
+    source.add("f{i}(x, n) = {layer.replace("below", "f{i - 1}")}\n")
+  }
+
+  expect verdict(source) == "dimensionless"
+}
+
 test "a formula that could never work is refused, even with no call" {
   expect verdict("total(a, b) = a + b\ngrow(x) = total(x, x * 1 [m])") == """
     w:1:17: error: `+` needs two values of the same dimension
