@@ -21,7 +21,7 @@
 - Only the first mistake is reported. Syntax comes first, then names, then the dimensions of values,
   of `show` lines and of formulas on their own, and then calculation.
 - A formula that no arguments could suit is refused even if nothing calls it. A power whose exponent
-  is a parameter is checked in full only at a call.
+  is a parameter, or grows past 1,000 bits through calls, is checked in full only at a real call.
 - Every named value is calculated, whether or not it's shown. If one has no answer, no result is
   printed.
 - Zero needs its unit, as in `max(x, 0 [Pa])`.

@@ -12,7 +12,7 @@ import ./names
 import ./problem { Call, Problem, Span }
 import ./ratio { Ratio }
 import ./sheet { Literal, Definition, Request, Sheet, Step }
-import ./unknowns { Unknowns }
+import ./unknowns { Shape, Unknowns }
 
 // What a definition needs and gives. A formula's is in terms of its parameters, as in `dim(x)^2`.
 pub data Signature { parameters: List<Dimension>, result: Dimension }
@@ -54,13 +54,14 @@ spec fn can_be_shown(sheet: Sheet, request: Request, found: Dimension) -> Bool {
 // A formula's name and all that's known of its arguments, in a form that can be a key.
 type CallKey = (Text, List<(List<(Text, Ratio)>, Constant)>)
 
-// The check of one definition or request.
+// The check of one named value or request, or of all the formulas on their own.
 type Walk {
   sheet: read Sheet,
   values: read Map<Text, Fact>,
   unknowns: Unknowns = Unknowns(),
-  // Without this, nested calls could take exponential time.
+  // Without these, nested calls could take exponential time.
   finished_calls: Map<CallKey, Fact> = Map(),
+  finished_shapes: Map<CallKey, (Shape, Constant)> = Map(),
 }
 
 fn literal_fact(literal: Literal) -> Fact {
@@ -163,15 +164,35 @@ fn Walk.call(edit self, name: Str, arguments: [Fact]) -> Fact {
       and is_blamed(@sheet, formula.body, arguments, problem.trail())
   }
 
+  if not @unknowns.names.is_empty() { return @call_with_unknowns(name, arguments) }
   key = call_key(name, arguments)
   if @finished_calls.get(key) is some(fact) { return fact }
 
   formula = @sheet.definitions[name]
-  unknown_count = @unknowns.names.size
   result = @follow(formula.body, arguments)
+  @finished_calls[key] = result
+  result
+}
 
-  // A new unknown stands for a power with a pending exponent, which may differ at the next call.
-  if @unknowns.names.size == unknown_count { @finished_calls[key] = result }
+// Each call may have other unknowns, so these are remembered by the shape of their arguments.
+fn Walk.call_with_unknowns(edit self, name: Str, arguments: [Fact]) -> Fact {
+  claim identical(@sheet, old @sheet)
+
+  given = arguments.map(fact => fact.dimension)
+  shape = @unknowns.shape_of(given)
+  key = call_key(name, List.filled_by(given.size, i => Fact {
+    ..arguments[i],
+    dimension: shape[i],
+  }))
+
+  if @finished_shapes.get(key) is some((finished, constant)) {
+    return Fact { dimension: @unknowns.repeat_call(finished, given), constant }
+  }
+
+  formula = @sheet.definitions[name]
+  found = @follow(formula.body, arguments)
+  result = Fact { ..found, dimension: @unknowns.shortened(found.dimension) }
+  @finished_shapes[key] = (@unknowns.shape_of(given + [result.dimension]), result.constant)
   result
 }
 
@@ -209,6 +230,7 @@ pub fn unknown_name(parameter: Str) -> Text { "dim({parameter})" }
 
 // Finds a mismatch that no arguments could avoid, so that a formula with no calls is checked too.
 fn Walk.check_formula(edit self, name: Str, formula: Definition) -> Signature {
+  @unknowns = Unknowns()
   arguments = formula.parameters.map(parameter => {
     Fact { dimension: @unknowns.add(unknown_name(parameter)), constant: :pending }
   })
@@ -287,7 +309,7 @@ pub fn check(sheet: Sheet) -> Checked {
   }
 
   // Formulas come last, since a mismatch is easier to read with the dimensions of a real call.
-  var signatures = Map<Text, Signature>()
+  var signatures = Map<Text, Signature>(), formula_walk = Walk { sheet, values }
   for done, name in order {
     invariant every earlier in order[..done] {
       if is_value(sheet, earlier) {
@@ -301,8 +323,7 @@ pub fn check(sheet: Sheet) -> Checked {
       proof right_facts_have_dimensions(sheet, definition.body, values[name])
       Signature { parameters: [], result: values[name].dimension }
     } else {
-      var walk = Walk { sheet, values }
-      walk.check_formula(name, definition)
+      formula_walk.check_formula(name, definition)
     }
   }
 

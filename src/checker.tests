@@ -194,3 +194,45 @@ test "a formula on its own is checked with what's been learned of its parameters
   expect report.contains("left:  length\n  right: time\n")
   expect report.contains("in the call total(a: length, b: time)")
 }
+
+// In these, A, B and N stand for the arguments.
+table Body | text: Str {
+  sum      | "A + B"
+  product  | "A * B"
+  power    | "A^N * B"
+  fan_law  | "(A / B)^N"
+  tied     | "A^N + B"
+  plain    | "ln(A) * B^N"
+}
+
+table Argument | text: Str {
+  x            | "x"
+  y            | "y"
+  square       | "(x * x)"
+  longer       | "(x * 1 [m])"
+  length       | "(1 [m])"
+  number       | "2"
+}
+
+data Use { a: Argument, b: Argument, is_squared: Bool, is_added: Bool }
+
+fn Use.written(self, template: Str) -> Text {
+  term = template
+    .replace("A", @a.text)
+    .replace("B", @b.text)
+    .replace("N", if @is_squared { "2" } else { "n" })
+  " {if @is_added { "+" } else { "*" }} ({term})"
+}
+
+test "a formula on its own is refused just if it would be with its calls written out" (
+  body: Body,
+  calls: [Use; 3],
+) {
+  // The second formula finds all its calls remembered.
+  with_calls = calls.map(call => call.written("f(A, B, N)")).join("")
+  written_out = calls.map(call => call.written(body.text)).join("")
+  ending = each("", " + 1", " + 1 [m]", " + x", " * (x + 1 [s])", " * (x + y)")
+  expect verdict(
+    "f(A, B, N) = {body.text}\ng(x, y, n) = 1{with_calls}\nh(x, y, n) = (1{with_calls}){ending}"
+  ).is_empty() == verdict("h(x, y, n) = (1{written_out}){ending}").is_empty()
+}

@@ -92,7 +92,7 @@ fn power_dimension(
       dimensionless()
     }
     :pending if unknowns.resolve(base).is_one() => dimensionless()
-    :pending => unknowns.add("?{unknowns.names.count(name => name.starts_with("?")) + 1}")
+    :pending => unknowns.add_power()
   }
 }
 

@@ -31,6 +31,11 @@ code=0
 [ ! -s out ]
 [ "$(grep -c 'in the call' err)" = 1000 ]
 
+# The same depth, checked from the top with no real call, and with an exponent to pass on
+awk 'BEGIN { for (i = 2; i < 1000; i++) print "f" i "(x, n) = f" (i - 1) "(x, n) + x^n" }' > powers
+printf 'f1(x, n) = x^n\ntop(x) = f999(x, 2)\nshow 1\n' >> powers
+expect_result powers '1 = 1'
+
 # The deepest nesting that's allowed
 awk 'BEGIN {
   for (i = 0; i < 199; i++) { left = left "("; right = right ")" }
