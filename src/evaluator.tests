@@ -90,6 +90,14 @@ test "a unit at the end of a number that's written with an operator is that whol
   }
 }
 
+test "logarithms and large powers of a number near 1 are right" {
+  expect outcome("a = ln(1 + 1e-12)\nshow a") == "a = 1e-12"
+  expect outcome("a = (1 + 1e-15)^1e15\nshow a") == "a = 2.71828"
+  expect outcome("show (1 + 1e-17)^1e30").starts_with("w:1:17: error: this number is too large")
+  expect outcome("mean(a, b) = (a - b) / ln(a / b)\nt = mean(20.00000000001 [K], 20 [K])\nshow t")
+    == "t = 20 [K]"
+}
+
 // The rest compares generated worksheets with a plain model, which calls none of the program.
 
 // Each spelling in a row is the same quantity.
