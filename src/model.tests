@@ -1,5 +1,6 @@
 // A plain model of the language, written from README.md and NOTES.md, for generated worksheets. Of
 // the program, it uses only fractions and the list of operations.
+import big { Integer }
 import ./operations { Operation }
 import ./ratio { Ratio }
 
@@ -61,8 +62,26 @@ fn exponents_of(operation: Operation, x: Quantity, y: Quantity, trail: [Int]) ->
 
 fn exactly(number: F64) -> Ratio { Ratio.of_float(number) else fail Outcome.not_modeled }
 
-fn above_zero(number: F64) -> Ratio {
-  if number > 0.0 { exactly(number) } else { fail Outcome.not_modeled }
+fn nearest(number: Ratio) -> Ratio { exactly(number.to_float() else fail Outcome.not_modeled) }
+
+// This is (1 + x/n)^n for n = 2^120, with 384 binary places.
+fn exponential(x: Ratio) -> Ratio {
+  if Ratio(1000).is_less_than(x.abs()) { fail Outcome.not_modeled }
+  one = Integer.from_int(1).shl(384)
+  var size = one.add(x.abs().times(Ratio.of_integer(one.shr(120))).floor().top)
+  for _ in 0..120 { size = size.mul(size).shr(384) }
+  (top, bottom) = if x.is_negative() { (one, size) } else { (size, one) }
+  Ratio.of_integer(top).divided_by(Ratio.of_integer(bottom)) else panic("neither is zero")
+}
+
+// Newton's method improves on a float's logarithm.
+fn logarithm(x: Ratio) -> Ratio {
+  var guess = exactly(float(x).ln())
+  for _ in 0..2 {
+    guess = guess.plus(x.times(exponential(guess.negated())).minus(Ratio(1)))
+  }
+
+  guess
 }
 
 fn rounded(value: Ratio, step: Ratio, is_up: Bool) -> Ratio? {
@@ -83,11 +102,11 @@ fn power(base: Ratio, exponent: Ratio) -> Ratio? {
   }
 
   if base.is_negative() or (base.is_zero() and exponent.is_negative()) { return none }
-  if base.is_zero() { base } else { above_zero(float(base).pow(float(exponent))) }
+  if base.is_zero() { base } else { nearest(exponential(exponent.times(logarithm(base)))) }
 }
 
 // Returns none if there's no answer.
-fn number_of(operation: Operation, x: Ratio, y: Ratio) -> Ratio? {
+pub fn number_of(operation: Operation, x: Ratio, y: Ratio) -> Ratio? {
   match operation {
     :add => x.plus(y)
     :subtract => x.minus(y)
@@ -99,13 +118,13 @@ fn number_of(operation: Operation, x: Ratio, y: Ratio) -> Ratio? {
     :min => if y.is_less_than(x) { y } else { x }
     :max => if y.is_less_than(x) { x } else { y }
     :round_up | :round_down => rounded(x, y, operation is :round_up)
-    :sqrt if x.is_negative() => none
-    :sqrt => exactly(float(x).sqrt())
-    :cbrt => exactly(float(x).cbrt())
+    :sqrt => power(x, Ratio(1, 2))
+    :cbrt if x.is_negative() => power(x.abs(), Ratio(1, 3))?.negated()
+    :cbrt => power(x, Ratio(1, 3))
     :ln | :log10 if x.is_negative() or x.is_zero() => none
-    :ln => exactly(float(x).ln())
-    :log10 => exactly(float(x).log10())
-    :exp => above_zero(float(x).exp())
+    :ln => nearest(logarithm(x))
+    :log10 => nearest(try logarithm(x).divided_by(logarithm(Ratio(10))))
+    :exp => nearest(exponential(x))
   }
 }
 

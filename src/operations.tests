@@ -1,3 +1,5 @@
+import ./model
+
 fn number(numeral: Str) -> Ratio {
   size = numbers.parse(numeral.trim_prefix("-")) else panic("it's a numeral")
   numbers.kept(if numeral.starts_with("-") { size.negated() } else { size }) else panic("it fits")
@@ -66,4 +68,25 @@ test "any operands give a number in range, or a fault" (operation: Operation, x:
   if operands.size < operation.operand_count { return }
   answer = operation.calculate(operands[..operation.operand_count]) catch _ { return }
   expect answer.to_float() is not none
+}
+
+type Places = Int where 0 <= it <= 30
+
+fn compare_with_model(operation: Operation, x: Ratio, y: Ratio = Ratio(0)) {
+  found = operation.calculate([x, y][..operation.operand_count])
+  expect model.number_of(operation, x, y) == found
+}
+
+test "a result that has to be rounded is the float nearest to the true one" (
+  digits: i16,
+  places: Places,
+  count: i8,
+) {
+  near_one = Ratio(1).plus(number("{digits}e-{places + 5}"))
+  compare_with_model(:power, near_one, number("{count}e{places}").plus(Ratio(13, 20)))
+  compare_with_model(:exp, Ratio(digits, 50))
+  for x in [near_one, number("{Int(digits).abs() + 1}e{count}")] {
+    for operation in [Operation.sqrt, :cbrt, :ln, :log10] { compare_with_model(operation, x) }
+    compare_with_model(:power, x, Ratio(2 * Int(count) + 1, 200))
+  }
 }
