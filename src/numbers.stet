@@ -23,16 +23,19 @@ pub fn is_kept_exactly(number: Ratio) -> Bool {
   number.bit_length() <= max_exact_bits
 }
 
+// Returns the nearest float's value, or none outside a float's range.
+pub fn rounded(number: Ratio) -> Ratio? { Ratio.of_float(try number.to_float()) }
+
 // Returns the number as it's kept, or none if it's outside a float's range. The result depends
 // only on the value, and never on the units or the steps that it came from.
 pub fn kept(take number: Ratio) -> Ratio? {
   claim if is_short(number.value()) { result == number }
 
-  if is_kept_exactly(number) { number } else { Ratio.of_float(try number.to_float()) }
+  if is_kept_exactly(number) { number } else { rounded(number) }
 }
 
 // Takes a number that `kept` returned.
-pub fn float_of(number: Ratio) -> F64 { number.to_float() else panic("a kept number is in range") }
+fn float_of(number: Ratio) -> F64 { number.to_float() else panic("a kept number is in range") }
 
 // Returns the exact value of a numeral such as 1.5e-3, or none if it's outside a float's range.
 pub fn parse(numeral: Str) -> Ratio? {

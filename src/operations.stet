@@ -2,6 +2,7 @@
 import ./fractions { Fraction, whole }
 import ./numbers
 import ./ratio { Ratio }
+import ./reals
 
 pub type Rule =
   | keeps  // The result has its operand's dimension.
@@ -209,34 +210,35 @@ pub fn Operation.kept_exactly(self, operands: [Ratio]) -> Ratio? {
   if numbers.is_kept_exactly(number) { number } else { none }
 }
 
-// A zero here has underflowed, since these come from functions that are never zero.
-fn in_range(float: F64) -> F64 {
-  if F64.smallest_normal() <= float <= F64.max_value() { float } else { fail Fault.out_of_range }
+fn in_range(number: Ratio?) -> Ratio {
+  some(found) = number else fail Fault.out_of_range
+  numbers.rounded(found) else fail Fault.out_of_range
 }
 
-fn float_power(base: Ratio, exponent: Ratio) -> F64 {
+fn any_power(base: Ratio, exponent: Ratio) -> Ratio {
   if base.is_zero() {
-    return if exponent.is_negative() { fail Fault.division_by_zero } else { 0.0 }
+    return if exponent.is_negative() { fail Fault.division_by_zero } else { base }
   }
 
   if base.is_negative() and not exponent.is_whole() { fail Fault.negative_root }
-  size = in_range(numbers.float_of(base).abs().pow(numbers.float_of(exponent)))
-  if base.is_negative() and exponent.top.magnitude.is_odd() { -size } else { size }
+  size = in_range(reals.power(base.abs(), exponent))
+  if base.is_negative() and exponent.top.magnitude.is_odd() { size.negated() } else { size }
 }
 
 // Handles the cases in which `exact` returns none.
-fn Operation.approximate(self, operands: [Ratio]) -> F64 {
-  x = numbers.float_of(operands[0])
+fn Operation.approximate(self, operands: [Ratio]) -> Ratio {
+  x = operands[0]
   match self {
     :divide => fail Fault.division_by_zero
     :round_up | :round_down => fail Fault.bad_step
-    :power => float_power(operands[0], operands[1])
-    :sqrt => if x < 0.0 { fail Fault.negative_root } else { x.sqrt() }
-    :cbrt => x.cbrt()
-    :ln | :log10 if x <= 0.0 => fail Fault.bad_logarithm
-    :ln => x.ln()
-    :log10 => x.log10()
-    :exp => in_range(x.exp())
+    :power => any_power(x, operands[1])
+    :sqrt => any_power(x, Ratio(1, 2))
+    :cbrt if x.is_negative() => any_power(x.abs(), Ratio(1, 3)).negated()
+    :cbrt => any_power(x, Ratio(1, 3))
+    :ln | :log10 if x.is_negative() or x.is_zero() => fail Fault.bad_logarithm
+    :ln => in_range(reals.ln(x))
+    :log10 => in_range(reals.log10(x))
+    :exp => in_range(reals.exp(x))
     :add | :subtract | :multiply | :negate | :abs | :min | :max => panic("these are always exact")
   }
 }
@@ -252,6 +254,6 @@ pub fn Operation.calculate(self, operands: [Ratio]) -> Ratio {
   claim if self is :divide and operands[1].is_zero() { fails :division_by_zero }
   claim if self is :round_up | :round_down and operands[1].value().top <= 0 { fails :bad_step }
 
-  number = @exact(operands) else Ratio.of_float(@approximate(operands)) else panic("it's finite")
+  number = @exact(operands) else @approximate(operands)
   numbers.kept(number) else fail Fault.out_of_range
 }

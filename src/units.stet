@@ -5,6 +5,7 @@ import ./fractions
 import ./numbers { is_short }
 import ./powers { Powers }
 import ./ratio { Ratio }
+import ./reals
 
 // `size` is the unit's worth in SI, as a product of powers of primes. That stays exact even under a
 // fractional power, so two ways of writing one quantity convert to the very same number.
@@ -73,8 +74,8 @@ pub fn Unit.worth(self) -> Ratio? {
     base = Ratio.of_integer(prime.to_integer())
     worth = worth.times(try base.pow(whole))
     if not exponent.is_whole() {
-      root = (try base.to_float()).pow(try exponent.minus(Ratio(whole)).to_float())
-      worth = worth.times(try Ratio.of_float(root))
+      root = try reals.power(base, exponent.minus(Ratio(whole)))
+      worth = worth.times(try numbers.rounded(root))
     }
   }
 
