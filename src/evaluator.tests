@@ -98,6 +98,13 @@ test "logarithms and large powers of a number near 1 are right" {
     == "t = 20 [K]"
 }
 
+test "the side of a square duct is exactly the root of its area" {
+  gap = "gap = sqrt(144 [in^2]) - 12 [in]\n"
+  expect outcome(gap + "a = round_up(gap, 1 [in])\nshow a in [in]") == "a = 0 [in]"
+  expect outcome(gap + "show 1 / gap").starts_with("w:2:8: error: division by zero")
+  expect outcome(gap + "show sqrt(-gap)") == "sqrt(-gap) = 0 [m^(1/2)]"
+}
+
 // The rest compares generated worksheets with a plain model, which calls none of the program.
 
 // Each spelling in a row is the same quantity.
