@@ -95,6 +95,20 @@ fn rounded(value: Ratio, step: Ratio, is_up: Bool) -> Ratio? {
   if is_up { above } else { below }
 }
 
+// Tries each bit of the root in turn.
+fn whole_root(number: Integer, degree: Integer) -> Ratio? {
+  if number.to_int() == 1 { return Ratio(1) }
+  count = try Size.of(try degree.to_int())
+  if count > number.magnitude.bit_length() { return none }
+  var root = Integer.from_int(0)
+  for bit in reverse 0..=number.magnitude.bit_length() / count {
+    larger = root.add(Integer.from_int(1).shl(bit))
+    if larger.pow(count).compare(number) <= 0 { root = larger }
+  }
+
+  if root.pow(count) == number { Ratio.of_integer(root) } else { none }
+}
+
 fn power(base: Ratio, exponent: Ratio) -> Ratio? {
   if exponent.is_whole() {
     if Ratio(4).is_less_than(exponent.abs()) { fail Outcome.not_modeled }
@@ -102,7 +116,14 @@ fn power(base: Ratio, exponent: Ratio) -> Ratio? {
   }
 
   if base.is_negative() or (base.is_zero() and exponent.is_negative()) { return none }
-  if base.is_zero() { base } else { nearest(exponential(exponent.times(logarithm(base)))) }
+  if base.is_zero() or base == Ratio(1) { return base }
+  if whole_root(base.top, exponent.bottom) is some(top)
+      and whole_root(base.bottom, exponent.bottom) is some(bottom) {
+    if exponent.bit_length() > 10 { fail Outcome.not_modeled }
+    return top.divided_by(bottom)?.pow(try exponent.top.to_int())
+  }
+
+  nearest(exponential(exponent.times(logarithm(base))))
 }
 
 // Returns none if there's no answer.

@@ -90,3 +90,21 @@ test "a result that has to be rounded is the float nearest to the true one" (
     compare_with_model(:power, x, Ratio(2 * Int(count) + 1, 200))
   }
 }
+
+type Part = Int where 1 <= it <= 1_000_000_000
+type Degree = Int where 1 <= it <= 25
+
+test "a root or a fractional power is exact whenever its answer is a fraction" (
+  top: Part,
+  bottom: Part,
+  degree: Degree,
+  count: Degree,
+) {
+  root = Ratio(top, bottom)
+  expect Operation.sqrt.calculate([root.times(root)]) == root
+  expect Operation.cbrt.calculate([root.times(root).times(root).negated()]) == root.negated()
+  base = root.pow(degree) else panic("it isn't zero")
+  for signed in [count, -count] {
+    expect Operation.power.calculate([base, Ratio(signed, degree)]) == root.pow(signed)
+  }
+}
