@@ -29,9 +29,9 @@
   refused.
 - A parameter hides a value or a formula of the same name. Nothing may be defined twice, and a
   built-in name or unit can't be redefined.
-- Arithmetic is on exact fractions. Roots, fractional powers, logarithms, `exp` and `pi` are rounded
-  once, to the nearest 64-bit float. So is a fraction with a part longer than 1,000 bits, which then
-  no longer counts as an exact exponent.
+- Arithmetic is on exact fractions, and so is a root or a fractional power whose answer is one. Other
+  roots and powers, logarithms, `exp` and `pi` are rounded once, to the nearest 64-bit float. So is a
+  fraction with a part longer than 1,000 bits, which then no longer counts as an exact exponent.
 - Under a fractional power, a unit's size may round differently in a float's last bit if it's written
   with a number that has two prime factors above 10,000, as in `[(100160063 m)^0.5]` and
   `[(10007*10009 m)^0.5]`.

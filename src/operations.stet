@@ -167,7 +167,7 @@ spec fn is_exact_result(operation: Operation, x: Fraction, y: Fraction, found: F
   }
 }
 
-// Returns the result if fractions alone can give it.
+// Returns the result if fractions alone can give it, with no root taken.
 fn Operation.exact(self, operands: [Ratio]) -> Ratio? {
   require operands.size == @operand_count
   claim is_exact_result(
@@ -194,7 +194,7 @@ fn Operation.exact(self, operands: [Ratio]) -> Ratio? {
   }
 }
 
-// Returns the result if it involves no rounding. The checker finds exponents by this.
+// Returns the result if it involves no root and no rounding. The checker finds exponents by this.
 pub fn Operation.kept_exactly(self, operands: [Ratio]) -> Ratio? {
   require operands.size == @operand_count
   claim if result is some(number) {
@@ -215,13 +215,17 @@ fn in_range(number: Ratio?) -> Ratio {
   numbers.rounded(found) else fail Fault.out_of_range
 }
 
+fn power_of_exact_root(base: Ratio, exponent: Ratio) -> Ratio? {
+  whole_power(try reals.exact_root(base, exponent.bottom), Ratio.of_integer(exponent.top))
+}
+
 fn any_power(base: Ratio, exponent: Ratio) -> Ratio {
   if base.is_zero() {
     return if exponent.is_negative() { fail Fault.division_by_zero } else { base }
   }
 
   if base.is_negative() and not exponent.is_whole() { fail Fault.negative_root }
-  size = in_range(reals.power(base.abs(), exponent))
+  size = power_of_exact_root(base.abs(), exponent) else in_range(reals.power(base.abs(), exponent))
   if base.is_negative() and exponent.top.magnitude.is_odd() { size.negated() } else { size }
 }
 

@@ -1,4 +1,4 @@
-// Logarithms and powers of exact fractions. Rounding an operand to a float first would spoil
+// Logarithms, powers and roots of exact fractions. Rounding an operand to a float first would spoil
 // `ln(1 + 1e-12)` or `1.005^360`, so these work to about twice a float's precision, and the caller
 // rounds once.
 import big { Integer }
@@ -67,3 +67,25 @@ pub fn exp(x: Ratio) -> Ratio? {
 
 // Takes a base above zero. Returns none if the result is far outside a float's range.
 pub fn power(base: Ratio, exponent: Ratio) -> Ratio? { exp(exponent.times(ln(base))) }
+
+// Takes a number above zero. Returns none unless its root is whole.
+fn whole_root(number: Integer, degree: Integer) -> Ratio? {
+  if number.to_int() == 1 { return Ratio(1) }
+  count = try degree.to_int()
+  bits = number.magnitude.bit_length()
+  if count >= bits { return none }
+
+  // Newton's method comes down to the root's whole part from any start above it.
+  var root = Integer.from_int(1).shl(bits.ceil_div(count))
+  while root.pow(count).compare(number) > 0 {
+    share = number.div_rem_truncated(root.pow(count - 1)) else panic("the root is at least 1")
+    root = divided(root.mul_int(count - 1).add(share.quotient), count)
+  }
+
+  if root.pow(count) == number { Ratio.of_integer(root) } else { none }
+}
+
+// Takes two numbers above zero. Returns none unless the root is a fraction.
+pub fn exact_root(x: Ratio, degree: Integer) -> Ratio? {
+  (try whole_root(x.top, degree)).divided_by(try whole_root(x.bottom, degree))
+}
