@@ -105,6 +105,12 @@ test "the side of a square duct is exactly the root of its area" {
   expect outcome(gap + "show sqrt(-gap)") == "sqrt(-gap) = 0 [m^(1/2)]"
 }
 
+test "two units of one size agree under a fractional power" {
+  source = "unit hg = 3386.388640341 [Pa]\ngap = 1 [hg^0.5] - 1 [inHg^0.5]\n"
+  expect outcome(source + "show gap in [Pa^0.5]") == "gap = 0 [Pa^0.5]"
+  expect outcome(source + "show 1 / gap").starts_with("w:3:8: error: division by zero")
+}
+
 // The rest compares generated worksheets with a plain model, which calls none of the program.
 
 // Each spelling in a row is the same quantity.
