@@ -31,6 +31,20 @@ test "a root is taken exactly of any prime's square, up to 10,000" {
     == meters(10_007).pow(Ratio(1, 2)).to_si(Ratio(prime))
 }
 
+type Factor = Int where 1 <= it <= 1_000_000_000
+
+test "a unit's worth under any power depends only on its size, however that's made up" (
+  a: Factor,
+  b: Factor,
+  twentieths: i8,
+) {
+  power = Ratio(twentieths, 20)
+  for other in [a, b] {
+    (joined, apart) = (meters(a * other).pow(power), meters(a).times(meters(other)).pow(power))
+    expect joined.worth() == apart.worth() and joined.is_exact() == apart.is_exact()
+  }
+}
+
 test "combining units combines their sizes" (a: (Count, Count), b: (Count, Count), power: i8) {
   (first, second) = (meters(a.0, a.1), meters(b.0, b.1))
   expect first.times(second).worth() == Ratio(a.0 * b.0, a.1 * b.1)
