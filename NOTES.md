@@ -32,9 +32,8 @@
 - Arithmetic is on exact fractions, and so is a root or a fractional power whose answer is one. Other
   roots and powers, logarithms, `exp` and `pi` are rounded once, to the nearest 64-bit float. So is a
   fraction with a part longer than 1,000 bits, which then no longer counts as an exact exponent.
-- Under a fractional power, a unit's size may round differently in a float's last bit if it's written
-  with a number that has two prime factors above 10,000, as in `[(100160063 m)^0.5]` and
-  `[(10007*10009 m)^0.5]`.
+- A fractional power of a unit is refused if its size can't be split into primes, since rule 1 rests
+  on that. It always can be if each number in it has at most 18 significant digits.
 - A nonzero value outside a float's normal range, about 1e-308 to 1e308 in SI, is an error. So is a
   unit whose exact size takes more than 100,000 bits to write.
 - A negative number has no fractional power, though `cbrt` accepts one. `0^0` is 1, and `-2^2` is -4.

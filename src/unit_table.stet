@@ -100,7 +100,16 @@ fn UnitTable.read_factor(self, edit input: Stream) -> Unit {
     @look_up(input.name("the name of a unit"))
   }
 
-  count.times(if input.eat("^") { unit.pow(read_exponent(edit input)) } else { unit })
+  at = input.peek().at
+  if not input.eat("^") { return count.times(unit) }
+  raised = unit.pow(read_exponent(edit input))
+  if raised.has_unsure_root() {
+    fail Problem(at, "this unit's size has too many digits for a fractional power", [
+      "Write each number in it with at most 18 significant digits.",
+    ])
+  }
+
+  count.times(raised)
 }
 
 fn read_count(edit input: Stream) -> Unit {

@@ -120,6 +120,14 @@ test "mistakes in a unit" {
     == "this is nested more than 200 levels deep"
 }
 
+test "a fractional power needs a size that can be split into primes" {
+  expect meaning("[(0.999999999999999989e-100 m)^0.5]") == "1e-50 m^(1/2)"
+  long = "unit long = 1.00000000000000000039 [m]"
+  expect meaning(each("[long]", "[(long^2)^0.5]"), long) == "1 m"
+  expect complaint("[long^0.5]", long)
+    == "this unit's size has too many digits for a fractional power"
+}
+
 test "mistakes in a declaration" {
   expect complaint("[m]", "unit ft = 0.3 [m]") == "there's already a unit named `ft`"
   expect complaint("[m]", "unit loop = [loop]") == "there's no unit named `loop`"

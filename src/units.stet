@@ -4,6 +4,7 @@ import ./dimension { Dimension }
 import ./fractions
 import ./numbers { is_short }
 import ./powers { Powers }
+import ./primes
 import ./ratio { Ratio }
 import ./reals
 
@@ -11,19 +12,21 @@ import ./reals
 // fractional power, so two ways of writing one quantity convert to the very same number.
 pub type Unit { pub readonly dimension: Dimension, size: Powers<Nat> }
 
-// What's left after dividing by all up to this is treated as a prime. If it isn't one, the size is
-// still right, but a fractional power of it may round differently in its last bit.
+// A number that's too large for an Int is divided by all up to this. If what's left is still too
+// large, it stands in for a prime.
 const max_trial_divisor = 10_000
 
 // A size that takes more bits than this to write out is reported as out of range.
 const max_size_bits = 100_000
+
+fn as_int(number: Nat) -> Int? { Int.of(try number.to_u64()) }
 
 fn prime_factors(number: Nat) -> Powers<Nat> {
   require not number.is_zero()
 
   var factors = Powers.one<Nat>(), rest = copy number
   for candidate in 2..=max_trial_divisor {
-    if rest.to_u64() == 1 { break }
+    if as_int(rest) is not none { break }
     divisor = Nat.from_u64(u64(candidate))
     while rest.div_rem(divisor) is some(division) and division.remainder.is_zero() {
       factors = factors.times(Powers.of(copy divisor))
@@ -31,7 +34,12 @@ fn prime_factors(number: Nat) -> Powers<Nat> {
     }
   }
 
-  if rest.to_u64() == 1 { factors } else { factors.times(Powers.of(rest)) }
+  small = as_int(rest) else return factors.times(Powers.of(rest))
+  for prime in primes.factors(small) {
+    factors = factors.times(Powers.of(Nat.from_u64(u64(prime))))
+  }
+
+  factors
 }
 
 // Returns the SI unit of a dimension.
@@ -60,6 +68,12 @@ pub fn Unit.divided_by(self, other: Unit) -> Unit { @times(other.pow(Ratio(-1)))
 
 // Says whether converting to this unit involves no root, and so no rounding.
 pub fn Unit.is_exact(self) -> Bool { @size.exponents.all((_, exponent) => exponent.is_whole()) }
+
+// Says whether it has a root of a number that may not be prime. Its worth could then depend on how
+// it was written.
+pub fn Unit.has_unsure_root(self) -> Bool {
+  @size.exponents.any((factor, exponent) => as_int(factor) is none and not exponent.is_whole())
+}
 
 // Returns the unit's worth in SI, or none if that's out of range. The whole part of each prime's
 // exponent is applied exactly, and only the root that's left is rounded.

@@ -25,8 +25,8 @@ test "one quantity converts to one number, even under a root" (size: Count, numb
     == meters(size).pow(root).to_si(Ratio(Int(number) * 3))
 }
 
-test "a root is taken exactly of any prime's square, up to 10,000" {
-  prime = each(2, 101, 9973)
+test "a root is taken exactly of any prime's square" {
+  prime = each(2, 101, 9973, 10_009)
   expect meters(prime * prime * 10_007).pow(Ratio(1, 2)).to_si(Ratio(1))
     == meters(10_007).pow(Ratio(1, 2)).to_si(Ratio(prime))
 }
