@@ -134,3 +134,8 @@ test "mistakes in a declaration" {
   expect complaint("[m]", "unit length")
     == "`length` is the name of a dimension, so it can't be a unit"
 }
+
+test "a unit can't be named as a plain number's dimension is" {
+  expect complaint("[m]", "unit dimensionless")
+    == "`dimensionless` is the name of a dimension, so it can't be a unit"
+}
