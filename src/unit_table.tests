@@ -139,3 +139,11 @@ test "a unit can't be named as a plain number's dimension is" {
   expect complaint("[m]", "unit dimensionless")
     == "`dimensionless` is the name of a dimension, so it can't be a unit"
 }
+
+test "no new base dimension reads like the dimension of a built-in unit, or of a plain number" {
+  known = UnitTable.built_in()
+  for unit in known.by_name.values() + [Unit.one()] {
+    var trial = copy known
+    expect trial.declare_all("unit {dimension.makeup(unit.dimension)}") fails Problem { .. }
+  }
+}
