@@ -17,6 +17,8 @@ const si_bases = [
   Base { name: "amount", unit: "mol" },
 ]
 
+const plain_name = "dimensionless"
+
 table Familiar | mass: Int | length: Int | time: Int | title: Str            | unit: Str {
   area         | 0         | 2           | 0         | "area"                | "m^2"
   volume       | 0         | 3           | 0         | "volume"              | "m^3"
@@ -36,6 +38,9 @@ pub fn base(name: Str) -> Dimension { Powers.of(Text(name)) }
 
 // Returns the SI base units, each with the name of what it measures.
 pub fn si_units() -> List<(Str, Str)> { si_bases.map(si => (si.unit, si.name)) }
+
+// Says whether a new base of this name would read like another dimension.
+pub fn is_reserved(name: Str) -> Bool { name == plain_name or si_bases.any(si => si.name == name) }
 
 fn Familiar.dimension(self) -> Dimension {
   base("mass")
@@ -88,7 +93,7 @@ fn spell(factors: [(Text, Ratio)]) -> Text {
 
 // Returns the dimension's makeup, such as "length/time".
 pub fn makeup(dimension: Dimension) -> Text {
-  if dimension.is_one() { "dimensionless" } else { spell(terms(dimension)) }
+  if dimension.is_one() { plain_name } else { spell(terms(dimension)) }
 }
 
 // Returns its makeup, and its everyday name if it has one, as in "length/time (speed)".

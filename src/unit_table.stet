@@ -44,7 +44,7 @@ pub fn UnitTable.declare(edit self, edit input: Stream) {
     fail Problem(name.at, "there's already a unit named `{name.text}`")
   }
 
-  if dimension.si_units().any(((_, base)) => base == name.text) {
+  if dimension.is_reserved(name.text) {
     fail Problem(name.at, "`{name.text}` is the name of a dimension, so it can't be a unit")
   }
 
