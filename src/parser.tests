@@ -69,3 +69,7 @@ test "mistakes in a definition" {
   expect complaint(each("pi = 3", "f(pi) = 3")) == "pi: `pi` is built in, so choose another name"
   expect complaint("1 + 2") == "1: expected a definition, `show` or `unit`, but found `1`"
 }
+
+test "200 pairs of parentheses aren't too many" {
+  expect complaint("a = {"(".repeat(200)}1{")".repeat(200)}") == "accepted"
+}
