@@ -73,3 +73,17 @@ test "mistakes in a definition" {
 test "200 pairs of parentheses aren't too many" {
   expect complaint("a = {"(".repeat(200)}1{")".repeat(200)}") == "accepted"
 }
+
+test "every kind of nesting may go 200 deep, and no deeper" {
+  depth = each(200, 201)
+  closing = ")".repeat(depth)
+  expression = each(
+    "{"(".repeat(depth)}1{closing}",
+    "{"abs(".repeat(depth)}1{closing}",
+    "{"-".repeat(depth)}1",
+    "{"1^".repeat(depth)}1",
+    "1 [{"(".repeat(depth)}m{closing}]",
+  )
+  expect complaint("a = {expression}")
+    .ends_with(if depth == 200 { "accepted" } else { "this is nested more than 200 levels deep" })
+}
