@@ -135,7 +135,7 @@ fn Parser.read_product(edit self) {
 
 // Returns whether the factor was just a number, with or without a sign.
 fn Parser.read_factor(edit self) -> Bool {
-  max_depth unit_table.max_nesting
+  max_depth unit_table.max_nesting + 1
 
   if @eat_operator([:negate]) is some((operation, at)) {
     is_number = @read_factor()

@@ -8,7 +8,8 @@ import ./units { Unit }
 
 const built_in_declarations: [u8] = embed "built_in_units.air"
 
-// Parentheses may nest this deep, which keeps the parsers within the stack.
+// Parentheses may nest this deep, which keeps the parsers within the stack. They take one more
+// call, for the outermost level.
 pub const max_nesting = 200
 
 pub type UnitTable { by_name: Map<Text, Unit> }
@@ -70,7 +71,7 @@ pub fn too_deep(input: Stream) -> Problem {
 }
 
 fn UnitTable.read_product(self, edit input: Stream) -> Unit {
-  max_depth max_nesting
+  max_depth max_nesting + 1
 
   var unit = @read_factor(edit input)
   loop {

@@ -38,7 +38,7 @@ expect_result powers '1 = 1'
 
 # The deepest nesting that's allowed
 awk 'BEGIN {
-  for (i = 0; i < 199; i++) { left = left "("; right = right ")" }
+  for (i = 0; i < 200; i++) { left = left "("; right = right ")" }
   print "a = " left "1 [" left "m" right "]" right "\nshow a"
 }' > nested
 expect_result nested 'a = 1 [m]'
