@@ -58,6 +58,10 @@ test "an exponent stops being exact once a part of it is longer than 1,000 bits"
     .starts_with("w:1:13: error: `^` needs a dimensionless base")
 }
 
+test "a large power of 1 is an exact exponent" {
+  expect verdict("show (2 [m])^(1^3000)") == "length"
+}
+
 test "a mismatch shows the operator, both dimensions and the calls that led there" {
   expect verdict("""
     total(a, b) = a + b
