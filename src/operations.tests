@@ -108,3 +108,11 @@ test "a root or a fractional power is exact whenever its answer is a fraction" (
     expect Operation.power.calculate([base, Ratio(signed, degree)]) == root.pow(signed)
   }
 }
+
+test "a whole power counts as exact just if its result is short" {
+  base = Ratio(each(-4..=4), each(1, 3))
+  count = each(0, 1, 499, 500, 630, 631, 999, 1000, 2001, 3000) * each(1, -1)
+  power = base.pow(count)
+  expect Operation.power.kept_exactly([base, Ratio(count)])
+    == if power is some(found) and found.bit_length() <= 1000 { power } else { none }
+}
