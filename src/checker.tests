@@ -60,6 +60,7 @@ test "an exponent stops being exact once a part of it is longer than 1,000 bits"
 
 test "a large power of 1 is an exact exponent" {
   expect verdict("show (2 [m])^(1^3000)") == "length"
+  expect verdict("show (2 [m])^((-1)^(1e30 + 1))") == "1/length"
 }
 
 test "a mismatch shows the operator, both dimensions and the calls that led there" {

@@ -130,6 +130,11 @@ fn floor(count: Ratio) -> Ratio {
 }
 
 fn whole_power(base: Ratio, exponent: Ratio) -> Ratio? {
+  // A power of 0, 1 or -1 never grows, so only the exponent's sign and its being odd matter.
+  if base.is_whole() and base.top.to_int() is some(-1..=1) and exponent.is_whole() {
+    return base.pow(exponent.top.sign() * if exponent.top.magnitude.is_odd() { 1 } else { 2 })
+  }
+
   count = try exponent.to_int()
   limit = 2 * numbers.max_exact_bits / max(base.bit_length(), 1)
   if -limit <= count <= limit { base.pow(count) } else { none }
