@@ -108,6 +108,13 @@ pub fn evaluate(checked: Checked, digits: Digits) -> Text {
     has_value(checked.sheet, request.body, [], value)
   }
 
+  // And it's labeled with the dimension that the checker found for that line.
+  claim before result_text(request, _, measures, _) {
+    any i, found in checked.result_dimensions {
+      found == measures and checked.sheet.requests.get(i) == request
+    }
+  }
+
   sheet = checked.sheet
   var values = Map<Text, Ratio>()
   for name in checked.order {

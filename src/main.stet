@@ -21,7 +21,8 @@ data Options {
 
 Options is cli.Cli { file as "FILE" }
 
-fn results(source: Str, options: Options) -> Text {
+// It can't print, so no result gets out ahead of a mistake that's found later.
+fn results(source: Str, options: Options) -> Text uses nothing {
   sheet = parser.parse(source)
   checked = checker.check(sheet)
   if options.check {

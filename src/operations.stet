@@ -260,8 +260,17 @@ pub fn Operation.calculate(self, operands: [Ratio]) -> Ratio {
   claim if @kept_exactly(operands) is some(number) { succeeds and result == number }
 
   // No number is made up for these.
-  claim if self is :divide and operands[1].is_zero() { fails :division_by_zero }
+  claim if self is :divide and operands[1].value().top == 0 { fails :division_by_zero }
   claim if self is :round_up | :round_down and operands[1].value().top <= 0 { fails :bad_step }
+  claim if self is :ln | :log10 and operands[0].value().top <= 0 { fails :bad_logarithm }
+  claim if self is :sqrt and operands[0].value().top < 0 { fails :negative_root }
+  claim if self is :power and operands[0].value().top < 0 and operands[1].value().bottom != 1 {
+    fails :negative_root
+  }
+
+  claim if self is :power and operands[0].value().top == 0 and operands[1].value().top < 0 {
+    fails :division_by_zero
+  }
 
   number = @exact(operands) else @approximate(operands)
   numbers.kept(number) else fail Fault.out_of_range
