@@ -1,4 +1,5 @@
 // Fractions as mathematics has them, for claims about the program's own. None of this is built.
+import big
 import ./divisors { are_coprime }
 
 pub spec type Fraction { pub readonly top: Int, pub readonly bottom: Int }
@@ -89,4 +90,24 @@ pub spec fn Fraction.is_below(self, other: Fraction) -> Bool {
 pub proof fn order_goes_by_worth(x: Fraction, a: Int, b: Int, y: Fraction, c: Int, d: Int) {
   require b > 0, d > 0, x.top * b == a * x.bottom, y.top * d == c * y.bottom
   claim x.is_below(y) == (a * d < c * b)
+}
+
+// Says that `found` is this fraction to the power `count`.
+pub spec fn Fraction.has_power(self, count: Int, found: Fraction) -> Bool {
+  if count >= 0 {
+    found.top == big.power(@top, count) and found.bottom == big.power(@bottom, count)
+  } else {
+    @top != 0
+      and found.top == big.power(if @top < 0 { -@bottom } else { @bottom }, -count)
+      and found.bottom == big.power(@top.abs(), -count)
+  }
+}
+
+pub proof fn small_powers_repeat(base: Int, count: Int) {
+  require -1 <= base <= 1, count >= 0
+  decreases count
+  claim big.power(base, count)
+    == if count == 0 { 1 } else if count % 2 == 1 { base } else { base.abs() }
+
+  if count > 0 { small_powers_repeat(base, count - 1) }
 }

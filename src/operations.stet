@@ -130,8 +130,17 @@ fn floor(count: Ratio) -> Ratio {
 }
 
 fn whole_power(base: Ratio, exponent: Ratio) -> Ratio? {
+  claim if result is some(found) {
+    exponent.value().bottom == 1 and base.value().has_power(exponent.value().top, found.value())
+  }
+
   // A power of 0, 1 or -1 never grows, so only the exponent's sign and its being odd matter.
   if base.is_whole() and base.top.to_int() is some(-1..=1) and exponent.is_whole() {
+    proof {
+      fractions.small_powers_repeat(base.value().top, exponent.value().top.abs())
+      fractions.small_powers_repeat(1, exponent.value().top.abs())
+    }
+
     return base.pow(exponent.top.sign() * if exponent.top.magnitude.is_odd() { 1 } else { 2 })
   }
 
@@ -167,7 +176,12 @@ spec fn is_exact_result(operation: Operation, x: Fraction, y: Fraction, found: F
         and is_floor(steps.top, count)
         and found == steps.times(y)
     }
-    :power => true  // Whole powers are only tested.
+    // That a short one is never left out is only tested.
+    :power => if found is some(raised) {
+      y.bottom == 1 and x.has_power(y.top, raised)
+    } else {
+      true
+    }
     :sqrt | :cbrt | :ln | :log10 | :exp => found is none
   }
 }

@@ -216,6 +216,9 @@ pub fn Ratio.to_int(self) -> Int? {
 
 // Returns none for a negative power of zero. The result grows with the exponent, so limit that.
 pub fn Ratio.pow(self, exponent: Int) -> Ratio? {
+  claim (result is none) == (@top.value() == 0 and exponent < 0)
+  claim if result is some(found) { @value().has_power(exponent, found.value()) }
+
   base = if exponent < 0 { try @inverse() } else { self }
   count = exponent.abs()
   proof divisors.powers_are_coprime(base.top.value(), base.bottom.value(), count)
