@@ -3,12 +3,24 @@
 ## Open questions
 - The spec doesn't mention Celsius or Fahrenheit. `10 [degC]` could be a thermometer reading or a
   rise in temperature, and a wrong guess would pass the dimension check. So both are refused, with
-  advice to use `K` or `degR`. Should readings get a notation of their own?
+  advice to use `K` or `degR`. Someone who declares `unit degF = [degR]` gets rises only, so their
+  `70 [degF]` is 38.9 K. Should readings get a notation of their own?
+- Should a formula that nothing calls be refused, or warned of, if it can't be checked in full?
+  `f(n) = (1 [m])^n + 1 [s]` can never work, but is accepted until a named value or a `show` line
+  leads to it. It can't affect a result. Refusing all such formulas would refuse good ones too.
+- Should a result that's only rounding error be flagged? `sqrt(2)^2 - 2` gives 2.7e-16, and
+  `sqrt(1 [in]) - 1 [in^0.5]` isn't zero either. Such a remainder can be divided by, or rounded up to
+  a whole step. Flagging it would take an error bound on every value.
+- Should a ratio of two values with units count as an exact exponent? `volume^(cp/cv)` is refused, and
+  the ratio has to be written as a number. Allowing it means calculating such values during the check.
+- Should `[3/4 in]` be refused? It means 3 per 4 inches, as `[1/100 ft]` means 1 per 100 feet, so
+  someone who meant a length finds out only from the dimension.
 
 ## Rules that must always hold
 1. Changing the units that I write a value in, or ask for a result in, never changes the physical
    answer.
 2. If my worksheet has a dimension mismatch anywhere, nothing is calculated and no result is printed.
+   The one exception is an unused formula that can't be checked in full.
 3. A mismatch points to the operator responsible, and shows both dimensions and the calls that led
    there.
 4. A formula works with any dimensions that make sense for it, whatever other calls pass to it.
@@ -41,3 +53,4 @@
   than a trillionth of itself. The step has to be above zero.
 - Expressions may nest 200 deep, and formulas may call one another 1,000 deep, so that a deeper one
   gets a message and not a stack overflow.
+- Lines end with LF or CR LF. A CR alone counts as a space, and doesn't end a comment.
