@@ -137,6 +137,7 @@ fn whole_power(base: Ratio, exponent: Ratio) -> Ratio? {
   // A power of 0, 1 or -1 never grows, so only the exponent's sign and its being odd matter.
   if base.is_whole() and base.top.to_int() is some(-1..=1) and exponent.is_whole() {
     proof {
+      // That goes for the top of the fraction, and for its bottom, which is 1.
       fractions.small_powers_repeat(base.value().top, exponent.value().top.abs())
       fractions.small_powers_repeat(1, exponent.value().top.abs())
     }
