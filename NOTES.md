@@ -1,21 +1,9 @@
 # Notes
 
 ## Open questions
-- The spec doesn't mention Celsius or Fahrenheit. `10 [degC]` could be a thermometer reading or a
-  rise in temperature, and a wrong guess would pass the dimension check. So both are refused, with
-  advice to use `K` or `degR`. Someone who declares `unit degF = [degR]` gets rises only, so their
-  `70 [degF]` is 38.9 K. Should readings get a notation of their own?
-- Should a formula that nothing calls be refused, or warned of, if it can't be checked in full?
-  `f(n) = (1 [m])^n + 1 [s]` can never work, but is accepted until a named value or a `show` line
-  leads to it. It can't affect a result. Refusing all such formulas would refuse good ones too.
-- Should a result that's only rounding error be flagged? `sqrt(2)^2 - 2` gives 2.7e-16, and
-  `sqrt(1 [in]) - 1 [in^0.5]` isn't zero either. Such a remainder can be divided by, or rounded up
-  to a whole step. Flagging it would take an error bound on every value.
-- Should a ratio of two values with units count as an exact exponent? `volume^(cp/cv)` is refused,
-  and the ratio has to be written as a number. Allowing it means calculating such values during the
-  check.
-- Should `[3/4 in]` be refused? It means 3 per 4 inches, as `[1/100 ft]` means 1 per 100 feet, so
-  someone who meant a length finds out only from the dimension.
+- Should a sum over rows be rounded only once? It's added with the ordinary `+`, which rounds a
+  fraction that grows past 1,000 bits. So that moving a row can't change it, rows are added in the
+  order of their names. Renaming a row can therefore change such a sum's rounding error.
 
 ## Rules that must always hold
 1. Changing the units that I write a value in, or ask for a result in, never changes the physical
@@ -29,19 +17,33 @@
    cube root.
 6. I never get a made-up number. A calculation with no answer, such as a division by zero, stops the
    run and says where.
+7. A sum counts each row that it covers exactly once, and no other.
+8. Reordering a table's rows never changes a number.
+9. Each cell is what I'd get by writing it out as a named value.
+10. A column's cells share one dimension.
 
 ## Other rules
-- Only the first mistake is reported. Syntax comes first, then names, then the dimensions of values,
-  of `show` lines and of formulas on their own, and then calculation.
+- Only the first mistake is reported. Syntax comes first, then names, then the dimensions of
+  columns, of values and cells, of `show` lines and of formulas on their own, and then calculation.
+- A column whose cells differ is reported at the first that differs from the top row's, or at its
+  calculated column. A cell that a mismatch leaves with no dimension isn't compared. Of two such
+  columns, one that the other is worked out from comes first.
+- A mismatch or a missing answer in a cell also names its row.
 - A formula that no arguments could suit is refused even if nothing calls it. A power whose exponent
   is a parameter, or grows past 1,000 bits through calls, is checked in full only at a real call.
-- Every named value is calculated, whether or not it's shown. If one has no answer, no result is
-  printed.
+- Every named value and every cell is calculated, whether or not it's shown. If one has no answer,
+  no result is printed.
 - Zero needs its unit, as in `max(x, 0 [Pa])`.
 - `3/4 [in]`, `10^3 [g/kg]`, `2 [m]^2` and `[m^1/2]` could each be read in two ways, so they're
   refused.
 - A parameter hides a value or a formula of the same name. Nothing may be defined twice, and a
   built-in name or unit can't be redefined.
+- A row may have any name. A table or a column can't have a built-in one, such as `pi` or `max`. A
+  parameter or a column doesn't hide a table.
+- `table`, `end`, `from`, `sum`, `upstream` and `downstream` aren't reserved. A value or a formula
+  named `sum`, `upstream` or `downstream` replaces that function in the whole worksheet.
+- `upstream` and `downstream` take just the name of a column of the same table.
+- A schedule's widths are counted in terminal columns, so a wide letter takes two.
 - Arithmetic is on exact fractions, and so is a root or a fractional power whose answer is one.
   Other roots and powers, logarithms, `exp` and `pi` are rounded once, to the nearest 64-bit float.
   So is a fraction with a part longer than 1,000 bits, which then no longer counts as an exact
