@@ -111,6 +111,25 @@ test "two units of one size agree under a fractional power" {
   expect outcome(source + "show 1 / gap").starts_with("w:3:8: error: division by zero")
 }
 
+test "the README's formulas for thermometer readings" {
+  expect outcome("""
+    celsius(reading) = (reading + 273.15) * 1 [K]
+    fahrenheit(reading) = (reading + 459.67) * 1 [degR]
+    show celsius(20)
+    show fahrenheit(-40) - celsius(-40)
+    """)
+    == "celsius(20) = 293.15 [K]\nfahrenheit(-40) - celsius(-40) = 0 [K]"
+}
+
+test "the questions that the owner settled" {
+  expect outcome("show 20 [{each("degC", "degF")}]").contains("error: there's no unit named")
+  expect outcome("f(n) = (1 [m])^n + 1 [s]\nshow 1") == "1 = 1"
+  expect outcome("show sqrt(2)^2 - 2") == "sqrt(2)^2 - 2 = 2.73432e-16"
+  expect outcome("cp = 1005 [J/kg/K]\ncv = 718 [J/kg/K]\nshow (1 [L])^(cp/cv)")
+    .starts_with("w:3:13: error: `^` needs a dimensionless base")
+  expect outcome("show 1 [3/4 in] in [1/in]") == "1 [3/4 in] = 0.75 [1/in]"
+}
+
 // The rest compares generated worksheets with a plain model, which calls none of the program.
 
 // Each spelling in a row is the same quantity.
