@@ -262,7 +262,7 @@ fn check_values(sheet: Sheet, order: [Text]) -> Map<Text, Fact> {
     definition = sheet.definitions[name]
     if not definition.parameters.is_empty() { continue }
     var walk = Walk { sheet, values }
-    fact = walk.follow(definition.body, [])
+    fact = walk.follow(definition.body, []) catch e { fail definition.locate(e) }
     values[name] = fact
   }
 

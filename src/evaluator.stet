@@ -121,7 +121,7 @@ pub fn evaluate(checked: Checked, digits: Digits) -> Text {
     definition = sheet.definitions[name]
     if not definition.parameters.is_empty() { continue }
     var calculation = Calculation { sheet, values }
-    value = calculation.follow(definition.body, [])
+    value = calculation.follow(definition.body, []) catch e { fail definition.locate(e) }
     values[name] = value
   }
 

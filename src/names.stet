@@ -1,16 +1,35 @@
 // Checks that each name refers to a definition, and puts the definitions in an order that works.
 import graph
 import ./problem { Problem }
-import ./sheet { Definition, Sheet, Step, match_arguments }
+import ./sheet { Definition, Sheet, Step, column_name, match_arguments }
 
 // Formulas may call one another this deep, which keeps the checker and the evaluator within the
 // stack.
 const max_call_depth = 1000
 
+// Says what's wrong with a name that has no definition.
+fn why_undefined(sheet: Sheet, name: Str) -> Text {
+  (first, rest) = name.cut('.')
+  found = sheet.tables.get(first) else {
+    return if rest is none { "`{name}` isn't defined" } else { "there's no table named `{first}`" }
+  }
+
+  advice = "Write `{first}.ROW.COLUMN` for one cell"
+  (second, third) = (rest else return "`{name}` is a table. {advice}").cut('.')
+  if third is some(column) {
+    missing = if found.rows.has(second) { "column `{column}`" } else { "row `{second}`" }
+    "table `{first}` has no {missing}"
+  } else if sheet.columns.has(column_name(first, second)) {
+    "`{name}` is a whole column. {advice}"
+  } else {
+    "table `{first}` has no column `{second}`"
+  }
+}
+
 fn check_uses(sheet: Sheet, body: [Step]) {
   for step in body {
     :call(name, count) = step.action else continue
-    definition = sheet.definitions.get(name) else fail Problem(step.at, "`{name}` isn't defined")
+    definition = sheet.definitions.get(name) else fail Problem(step.at, why_undefined(sheet, name))
     match_arguments(name, step.at, definition.parameters.size, count)
   }
 }

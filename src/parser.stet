@@ -1,17 +1,21 @@
 // Reads a worksheet's text.
 //
 //     statement = "unit" … | "show" sum ["in" unit,+] | name ["(" name,+ ")"] "=" sum
+//               | "table" name ":" name,+ NEWLINE row+ "end"
+//     row       = name ":" sum,+ NEWLINE
 //     sum       = product {("+" | "-") product}
 //     product   = signed {("*" | "/") signed}
 //     signed    = "-" signed | operand ["^" signed]
-//     operand   = number [unit] | name ["(" sum,+ ")"] | "(" sum ")"
+//     operand   = number [unit] | name ["(" sum,+ ")"] | name "." name ["." name] | "(" sum ")"
+part table_parser
+
 import math
 import ./dimension
 import ./numbers
 import ./operations { Operation }
 import ./problem { Problem, Span }
 import ./ratio { Ratio }
-import ./sheet { Definition, Literal, Request, Sheet, Step, Target }
+import ./sheet { Definition, Literal, Request, Row, Sheet, Step, Table, Target }
 import ./stream { Stream }
 import ./tokens { Token }
 import ./unit_table { UnitTable }
@@ -38,6 +42,8 @@ fn Parser.read_statement(edit self) {
     @known_units.declare(edit @input)
   } else if @input.eat("show") {
     @read_request()
+  } else if @is_at_table() {
+    @read_table()
   } else {
     @read_definition()
   }
@@ -54,9 +60,17 @@ fn Parser.read_new_name(edit self, what: Str) -> Token {
   name
 }
 
+fn Parser.read_unused_name(edit self, what: Str) -> Token {
+  name = @read_new_name(what)
+  if @sheet.definitions.has(name.text) or @sheet.tables.has(name.text) {
+    fail Problem(name.at, "`{name.text}` is already defined")
+  }
+
+  name
+}
+
 fn Parser.read_definition(edit self) {
-  name = @read_new_name("a definition, `show` or `unit`")
-  if @sheet.definitions.has(name.text) { fail Problem(name.at, "`{name.text}` is already defined") }
+  name = @read_unused_name("a definition, `show` or `unit`")
   parameters = if @input.eat("(") { @read_parameters() } else { List<Text>() }
   @input.consume("=")
   body = @read_expression(parameters)
@@ -163,7 +177,7 @@ fn Parser.read_operand(edit self) {
   if @input.peek().kind == :number {
     @read_literal()
   } else if @input.peek().kind == :name and not is_keyword(@input.peek().text) {
-    @read_use(@input.next())
+    if @input.ahead(1).text == "." { @read_dotted_use() } else { @read_use(@input.next()) }
   } else if @input.eat("(") {
     @read_sum()
     @input.consume(")")

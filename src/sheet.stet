@@ -26,8 +26,31 @@ pub fn Step.operand_count(self) -> Size {
   }
 }
 
-// A formula, or a named value if it has no parameters.
-pub data Definition { at: Span, parameters: List<Text>, body: List<Step> }
+pub type Origin = statement | cell(table_name: Text, row: Text, column: Text)
+
+// A formula, or a named value if it has no parameters. Each cell of a table is a named value too.
+pub data Definition {
+  at: Span,
+  parameters: List<Text> = [],
+  body: List<Step>,
+  origin: Origin = :statement,
+}
+
+// Adds the row that this definition belongs to, if any, to a problem that was found in it.
+pub fn Definition.locate(self, take found: Problem) -> Problem {
+  claim result.trail() == found.trail()
+
+  :cell(table_name, row, _) = @origin else return found
+  Problem { ..found, details: found.details + ["in row `{row}` of table `{table_name}`"] }
+}
+
+pub data Row { at: Span }
+
+pub data Table { rows: Map<Text, Row> }
+
+// These are the names that a worksheet writes, so nothing else can have them.
+pub fn column_name(table_name: Str, column: Str) -> Text { "{table_name}.{column}" }
+pub fn cell_name(table_name: Str, row: Str, column: Str) -> Text { "{table_name}.{row}.{column}" }
 
 // A unit that a result is wanted in.
 pub data Target { unit: Unit, text: Text, at: Span }
@@ -35,7 +58,36 @@ pub data Target { unit: Unit, text: Text, at: Span }
 // A `show` line. `label` is the expression as it was written.
 pub data Request { label: Text, body: List<Step>, targets: List<Target> }
 
-pub data Sheet { definitions: Map<Text, Definition> = Map(), requests: List<Request> = [] }
+pub data Sheet {
+  definitions: Map<Text, Definition> = Map(),
+  requests: List<Request> = [],
+  tables: Map<Text, Table> = Map(),
+  columns: Map<Text, List<Text>> = Map(),  // The names of each column's cells, from the top.
+}
+
+// Adds a column that has no cells yet.
+pub fn Sheet.add_column(edit self, table_name: Str, column: Str, at: Span) {
+  name = column_name(table_name, column)
+  if @columns.has(name) {
+    fail Problem(at, "table `{table_name}` already has a column `{column}`")
+  }
+
+  @columns[name] = []
+}
+
+// Adds a cell at the bottom of its column.
+pub fn Sheet.add_cell(
+  edit self,
+  table_name: Str,
+  row: Str,
+  column: Str,
+  at: Span,
+  take body: List<Step>,
+) {
+  name = cell_name(table_name, row, column)
+  @definitions[name] = Definition { at, body, origin: :cell(table_name, row, column) }
+  @columns[column_name(table_name, column)].push(name)
+}
 
 // Fails unless `name` was given as many arguments as it takes.
 pub fn match_arguments(name: Str, at: Span, wanted: Size, given: Size) {

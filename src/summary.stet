@@ -1,6 +1,7 @@
 // Lists the dimensions that the checker inferred.
 import ./checker { Checked }
 import ./dimension { Dimension, describe, makeup }
+import ./sheet { column_name }
 
 // A parameter that can have any dimension is shown by its name alone.
 fn parameter_text(name: Str, needed: Dimension) -> Text {
@@ -11,7 +12,8 @@ fn parameter_text(name: Str, needed: Dimension) -> Text {
   }
 }
 
-// Returns a line for each definition, in the worksheet's order, and then one for each request.
+// Returns a line for each definition and column, in the worksheet's order, and then one for each
+// request.
 pub fn list_dimensions(checked: Checked) -> Text {
   var output = ""
   for name, definition in checked.sheet.definitions {
@@ -20,7 +22,15 @@ pub fn list_dimensions(checked: Checked) -> Text {
       parameter_text(definition.parameters[i], signature.parameters[i])
     })
 
-    heading = if parameters.is_empty() { name } else { "{name}({parameters.join(", ")})" }
+    heading: Text = match definition.origin {
+      :statement => if parameters.is_empty() { name } else { "{name}({parameters.join(", ")})" }
+      :cell(table_name, _, column) => {
+        whole = column_name(table_name, column)
+        if checked.sheet.columns[whole][0] != name { continue }
+        whole
+      }
+    }
+
     output.add("{heading}: {describe(signature.result)}\n")
   }
 

@@ -9,7 +9,7 @@ pub data Token { kind: Kind, text: Text, at: Span }
 
 const digits = ascii_set("0123456789")
 const blanks = ascii_set(" \t\r")
-const symbols = ascii_set("+-*/^()[],=")
+const symbols = ascii_set("+-*/^()[],=.:")
 
 fn starts_name(c: Char) -> Bool { c == '_' or unicode.is_letter(c) }
 

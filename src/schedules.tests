@@ -1,0 +1,127 @@
+// Whole worksheets that have tables.
+import ./checker
+import ./evaluator
+import ./parser
+import ./summary
+
+// Returns the results, or else the report.
+fn outcome(source: Str) -> Text {
+  {
+    evaluator.evaluate(checker.check(parser.parse(source)), 6).trim_end()
+  } catch e {
+    e.report("w", source)
+  }
+}
+
+fn headline(source: Str) -> Text { outcome(source).cut('\n').0 }
+
+fn listing(source: Str) -> Text {
+  summary.list_dimensions(checker.check(parser.parse(source))).trim_end()
+}
+
+const ducts = """
+  table ducts: outlet, length
+    main: 0 [cfm], 40 [ft]
+    east: 400 [cfm], 6 [m]
+  end
+
+  """
+
+test "a cell can be used in any expression, above or below its table" {
+  expect outcome("""
+    show longer(t.a.x)
+    longer(x) = x + t.b.x
+    table t: x, n  # a comment
+
+      a: t.b.x * max(2,
+        3), 2
+      # another
+      b: 1 [m], 3
+    end  # and another
+    show t.a.x^t.a.n
+    """)
+    == "longer(t.a.x) = 4 [m]\nt.a.x^t.a.n = 9 [m^2]"
+}
+
+test "a row may have any name, which belongs to its table alone" {
+  name = each("end", "from", "table", "show", "unit", "in", "pi", "max", "x", "t", "v")
+  expect outcome(
+    "v = 4\ntable t: x\n{name}: 1\nend\ntable u: x\n{name}: 2\nend\na = t.{name}.x + u.{name}.x + v\nshow a"
+  ) == "a = 7"
+}
+
+test "`table` and `end` can still be defined" {
+  expect outcome("table(x) = 2 * x\nend = 3\nshow table(end)") == "table(end) = 6"
+  expect outcome("table table: end\nend: 2\nend\nshow table.end.end") == "table.end.end = 2"
+}
+
+test headline {
+  "table t:\nend"               => "w:1:9: error: expected the name of a column, but found the end of the line"
+  "table t: x\nend"             => "w:1:7: error: table `t` needs at least one row"
+  "table t: x, x\na: 1, 2\nend" => "w:1:13: error: table `t` already has a column `x`"
+  "table t: x\na: 1\na: 2\nend" => "w:3:1: error: table `t` already has a row `a`"
+  "table t: x, y\na: 1\nend"    => "w:2:1: error: row `a` needs 2 cells, but has 1"
+  "table t: x\na: 1, 2\nend"    => "w:2:1: error: row `a` needs 1 cell, but has 2"
+  "table t: x, y\na: 1 2\nend"  => "w:2:6: error: expected `,` or the end of the line, but found `2`"
+  "table t: pi\na: 1\nend"      => "w:1:10: error: `pi` is built in, so choose another name"
+  "table t: x\na: 1"            => "w:1:7: error: table `t` has no `end`"
+}
+
+test "a statement inside a table means that its `end` is missing" {
+  statement = each("show 1", "end = 1", "end t", "unit person", "table u: x", "t.y = x")
+  expect headline("table t: x\na: 1\n{statement}\nend")
+    .starts_with("w:3:1: error: expected a row such as `name: 1, 2`, or the `end` of table `t`")
+}
+
+test "a table can't be named like another definition" {
+  other = each("ducts = 1", "ducts(x) = x")
+  expect headline("{other}\n{ducts}") == "w:2:7: error: `ducts` is already defined"
+  expect headline(ducts + other) == "w:5:1: error: `ducts` is already defined"
+  expect headline(ducts + ducts) == "w:5:7: error: `ducts` is already defined"
+}
+
+fn complaint(expression: Str) -> Text { headline("{ducts}show {expression}").trim_prefix("w:5:") }
+
+test complaint {
+  "pipes.east.length" => "6: error: there's no table named `pipes`"
+  "ducts.west.length" => "6: error: table `ducts` has no row `west`"
+  "ducts.east.width"  => "6: error: table `ducts` has no column `width`"
+  "ducts.east"        => "6: error: table `ducts` has no column `east`"
+  "east"              => "6: error: `east` isn't defined"
+  "ducts"             => "6: error: `ducts` is a table. Write `ducts.ROW.COLUMN` for one cell"
+  "2 * ducts.length"  => "10: error: `ducts.length` is a whole column. Write `ducts.ROW.COLUMN` for one cell"
+}
+
+test "a written row doesn't see its table's columns" {
+  expect headline("table t: x, y\na: 1, x\nend") == "w:2:7: error: `x` isn't defined"
+  expect outcome("x = 5\ntable t: x, y\na: 1, x\nend\nshow t.a.y") == "t.a.y = 5"
+}
+
+test "a cell can't depend on itself" {
+  expect outcome("table t: x\na: v\nb: t.a.x\nend\nv = t.b.x") == """
+    w:3:4: error: `t.a.x` depends on itself
+      3 | b: t.a.x
+        |    ^^^^^
+      t.a.x -> v -> t.b.x -> t.a.x
+    """
+}
+
+test "a mismatch or a missing answer in a cell names its row, even if it isn't shown" {
+  expect outcome("f(x) = x + 1 [m]\ntable t: x\na: f(1 [m])\nb: f(1 [s])\nend") == """
+    w:1:10: error: `+` needs two values of the same dimension
+      1 | f(x) = x + 1 [m]
+        |          ^
+      left:  time
+      right: length
+      in row `b` of table `t`
+    w:4:4: in the call f(x: time)
+      4 | b: f(1 [s])
+        |    ^
+    """
+  expect outcome("table t: x\na: 1\nb: 1 / 0\nend").ends_with("in row `b` of table `t`")
+}
+
+test "--check lists each column once, where it's defined" {
+  expect listing("a = 1\n{ducts}b = 1 [s]")
+    == "a: dimensionless\nducts.outlet: length^3/time (airflow)\nducts.length: length\nb: time"
+}

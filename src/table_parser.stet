@@ -1,0 +1,87 @@
+// Reads tables, and the names that refer to them.
+part of parser
+
+// `table` and `end` aren't keywords, so a worksheet may still define them.
+fn Parser.is_at_table(self) -> Bool {
+  @input.peek().text == "table" and @input.ahead(1).kind == :name
+}
+
+fn Parser.is_at_table_end(self) -> Bool {
+  @input.peek().text == "end" and @input.ahead(1).kind == :line_end
+}
+
+fn Parser.is_at_row(self) -> Bool { @input.peek().kind == :name and @input.ahead(1).text == ":" }
+
+fn Parser.read_table(edit self) {
+  @input.consume("table")
+  name = @read_unused_name("the name of a table")
+  @input.consume(":")
+  columns = @read_heading(name.text)
+  @input.end_statement()
+
+  var rows = Map<Text, Row>()
+  loop {
+    if @input.is_at_end() { fail Problem(name.at, "table `{name.text}` has no `end`") }
+    if @is_at_table_end() { break }
+    if not @is_at_row() {
+      fail @input.expected("a row such as `name: 1, 2`, or the `end` of table `{name.text}`")
+    }
+
+    @read_row(name.text, columns, edit rows)
+    @input.end_statement()
+  }
+
+  if rows.is_empty() {
+    fail Problem(name.at, "table `{name.text}` needs at least one row")
+  }
+
+  @input.consume("end")
+  @sheet.tables[name.text] = Table { rows }
+}
+
+fn Parser.read_heading(edit self, table_name: Str) -> List<Text> {
+  var columns = List<Text>()
+  loop {
+    column = @read_new_name("the name of a column")
+    @sheet.add_column(table_name, column.text, column.at)
+    columns.push(column.text)
+    if not @input.eat(",") { return columns }
+  }
+}
+
+fn Parser.read_row(edit self, table_name: Str, columns: [Text], edit rows: Map<Text, Row>) {
+  row = @input.next()
+  if rows.has(row.text) {
+    fail Problem(row.at, "table `{table_name}` already has a row `{row.text}`")
+  }
+
+  rows[row.text] = Row { at: row.at }
+  @input.consume(":")
+  var cells = List<(Span, List<Step>)>()
+  loop {
+    first = @input.position
+    body = @read_expression([])
+    cells.push((@input.span_since(first), body))
+    if not @input.eat(",") { break }
+  }
+
+  // Otherwise a missing comma would be reported as a missing cell.
+  if @input.peek().kind != :line_end { fail @input.expected("`,` or the end of the line") }
+  if cells.size != columns.size {
+    wanted = columns.size.with_noun("cell", "cells")
+    fail Problem(row.at, "row `{row.text}` needs {wanted}, but has {cells.size}")
+  }
+
+  for i, (at, body) in take cells { @sheet.add_cell(table_name, row.text, columns[i], at, body) }
+}
+
+// Reads a column such as `ducts.flow`, or a cell such as `ducts.east.flow`.
+fn Parser.read_dotted_use(edit self) {
+  first = @input.position
+  var parts: List<Text> = [@input.next().text]
+  while parts.size < 3 and @input.eat(".") {
+    parts.push(@input.name("the name of a row or a column").text)
+  }
+
+  @steps.push(Step { action: :call(parts.join("."), 0), at: @input.span_since(first) })
+}
