@@ -245,7 +245,34 @@ fn Walk.check_formula(edit self, name: Str, formula: Definition) -> Signature {
   }
 }
 
-// Checks the named values, which `order` has in an order that works.
+// Returns the first cell whose dimension isn't the top one's. A cell that a mismatch has left with
+// no dimension can't be compared.
+fn first_odd_cell(cells: [Text], values: Map<Text, Fact>) -> Text? {
+  top = try values.get(try cells.first())
+  cells.first_where(cell => values.get(cell) is some(fact) and fact.dimension != top.dimension)
+}
+
+// One mixed column can spoil others, so this reports the odd cell that's earliest in `order`.
+fn check_columns(sheet: Sheet, order: [Text], values: Map<Text, Fact>) {
+  odd_cells = sheet.columns.filter_map((column, cells) => {
+    first_odd_cell(cells, values).map(cell => (Text(column), Text(cells[0]), cell))
+  })
+
+  (column, top, odd) =
+    odd_cells.min_by(found => order.find(found.2) else panic("it's listed")) else return
+  definition = sheet.definitions[odd]
+  fail definition.locate(
+    inference.mismatch(
+      Unknowns(),
+      definition.at,
+      "the cells of `{column}` need the same dimension",
+      ("top row", values[top].dimension),
+      ("this row", values[odd].dimension),
+    )
+  )
+}
+
+// Checks the named values and the columns. `order` has the definitions in an order that works.
 fn check_values(sheet: Sheet, order: [Text]) -> Map<Text, Fact> {
   claim if fails problem { has_bad_value(sheet, problem) }
   claim if succeeds { are_right_values(sheet, result) }
@@ -255,17 +282,32 @@ fn check_values(sheet: Sheet, order: [Text]) -> Map<Text, Fact> {
     }
   }
 
-  var values = Map<Text, Fact>()
+  // A mismatch may only be the effect of a mixed column. So the check goes on with all that doesn't
+  // depend on it, and the columns are compared before it's reported.
+  var values = Map<Text, Fact>(), first_problem: Problem? = none, spoiled = Set<Text>()
   for name in order {
     invariant are_right_values(sheet, values)
 
     definition = sheet.definitions[name]
+    if first_problem is not none and names.names_used(definition).any(used => spoiled.has(used)) {
+      spoiled.add(name)
+      continue
+    }
+
     if not definition.parameters.is_empty() { continue }
     var walk = Walk { sheet, values }
-    fact = walk.follow(definition.body, []) catch e { fail definition.locate(e) }
+    fact = walk.follow(definition.body, []) catch e {
+      if sheet.columns.is_empty() { fail e }
+      if first_problem is none { first_problem = definition.locate(e) }
+      spoiled.add(name)
+      continue
+    }
+
     values[name] = fact
   }
 
+  check_columns(sheet, order, values)
+  if first_problem is some(found) { fail found }
   values
 }
 

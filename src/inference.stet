@@ -37,7 +37,7 @@ pub spec fn are_known(facts: [Fact]) -> Bool {
 // A dimension, and what to call it in a report.
 type Side = (Str, Dimension)
 
-fn mismatch(unknowns: Unknowns, at: Span, message: Str, first: Side, second: Side) -> Problem {
+pub fn mismatch(unknowns: Unknowns, at: Span, message: Str, first: Side, second: Side) -> Problem {
   width = max(first.0.size, second.0.size) + 1
   details = [first, second].map(((role, found)) => {
     "{"{role}:".pad_end(width)} {describe(unknowns.resolve(found))}"

@@ -34,7 +34,7 @@ fn check_uses(sheet: Sheet, body: [Step]) {
   }
 }
 
-fn names_used(definition: Definition) -> List<Text> {
+pub fn names_used(definition: Definition) -> List<Text> {
   definition.body.filter_map(step => if step.action is :call(name, _) { name } else { none })
 }
 

@@ -125,3 +125,33 @@ test "--check lists each column once, where it's defined" {
   expect listing("a = 1\n{ducts}b = 1 [s]")
     == "a: dimensionless\nducts.outlet: length^3/time (airflow)\nducts.length: length\nb: time"
 }
+
+test "a mixed column is reported at the first cell that differs from the top one" {
+  expect outcome("table t: n, x\na: 1, 1 [m]\nb: 2, 2 [ft]\nc: 3, 3 [fpm]\nd: 4, 4 [s]\nend") == """
+    w:4:7: error: the cells of `t.x` need the same dimension
+      4 | c: 3, 3 [fpm]
+        |       ^^^^^^^
+      top row:  length
+      this row: length/time (speed)
+      in row `c` of table `t`
+    """
+  expect headline("table t: x\na: 0\nb: 1 [m]\nc: 2 [m]\nend")
+    .starts_with("w:3:4: error: the cells")
+  expect headline("v = t.c.x\ntable t: x\na: 1\nb: v\nc: 2 [m]\nend")
+    .starts_with("w:4:4: error: the cells")
+}
+
+test "a mixed column is reported ahead of what it spoils" {
+  spoiled = each(
+    "v = t.a.x + t.c.x",
+    "v = f(1)\nf(n) = n * w\nw = t.a.x + t.c.x",
+    "table u: y\na: t.a.x\nb: t.b.x\nend",
+  )
+  expect headline("{spoiled}\ntable t: x\na: 1 [m]\nb: 1 [s]\nc: 1 [s]\nend")
+    .ends_with("error: the cells of `t.x` need the same dimension")
+}
+
+test "with no mixed column, the first mismatch is reported" {
+  expect headline("v = 1 + 1 [m]\ntable t: x\na: v\nb: 1 - 1 [s]\nc: 1\nend")
+    .starts_with("w:1:7: error: `+`")
+}
