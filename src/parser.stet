@@ -1,7 +1,7 @@
 // Reads a worksheet's text.
 //
 //     statement = "unit" … | "show" sum ["in" unit,+] | name ["(" name,+ ")"] "=" sum
-//               | "table" name ":" name,+ NEWLINE row+ "end"
+//               | "table" name ":" name,+ NEWLINE row+ "end" | name "." name "=" sum
 //     row       = name ":" sum,+ NEWLINE
 //     sum       = product {("+" | "-") product}
 //     product   = signed {("*" | "/") signed}
@@ -17,6 +17,7 @@ import ./problem { Problem, Span }
 import ./ratio { Ratio }
 import ./sheet { Definition, Literal, Request, Row, Sheet, Step, Table, Target }
 import ./stream { Stream }
+import ./tables { Calculated }
 import ./tokens { Token }
 import ./unit_table { UnitTable }
 import ./units { Unit }
@@ -25,6 +26,7 @@ type Parser {
   input: Stream,
   known_units: UnitTable,
   sheet: Sheet = Sheet {},
+  calculated: List<Calculated> = [],
   parameters: List<Text> = [],  // These two belong to the expression that's being read.
   steps: List<Step> = [],
 }
@@ -32,6 +34,7 @@ type Parser {
 pub fn parse(source: Str) -> Sheet {
   var parser = Parser { input: Stream(source), known_units: UnitTable.built_in() }
   while not parser.input.is_at_end() { parser.read_statement() }
+  tables.write_out(edit parser.sheet, parser.calculated)
   parser.sheet
 }
 
@@ -44,6 +47,8 @@ fn Parser.read_statement(edit self) {
     @read_request()
   } else if @is_at_table() {
     @read_table()
+  } else if @is_at_dotted_name() {
+    @read_calculated_column()
   } else {
     @read_definition()
   }
@@ -177,7 +182,7 @@ fn Parser.read_operand(edit self) {
   if @input.peek().kind == :number {
     @read_literal()
   } else if @input.peek().kind == :name and not is_keyword(@input.peek().text) {
-    if @input.ahead(1).text == "." { @read_dotted_use() } else { @read_use(@input.next()) }
+    if @is_at_dotted_name() { @read_dotted_use() } else { @read_use(@input.next()) }
   } else if @input.eat("(") {
     @read_sum()
     @input.consume(")")

@@ -124,6 +124,8 @@ test "a mismatch or a missing answer in a cell names its row, even if it isn't s
 test "--check lists each column once, where it's defined" {
   expect listing("a = 1\n{ducts}b = 1 [s]")
     == "a: dimensionless\nducts.outlet: length^3/time (airflow)\nducts.length: length\nb: time"
+  expect listing("t.y = x^2\na = 1\ntable t: x\na: 1 [s]\nb: 2 [s]\nend\nt.z = y / x\nb = 1")
+    == "t.y: time^2\na: dimensionless\nt.x: time\nt.z: time\nb: dimensionless"
 }
 
 test "a mixed column is reported at the first cell that differs from the top one" {
@@ -154,4 +156,53 @@ test "a mixed column is reported ahead of what it spoils" {
 test "with no mixed column, the first mismatch is reported" {
   expect headline("v = 1 + 1 [m]\ntable t: x\na: v\nb: 1 - 1 [s]\nc: 1\nend")
     .starts_with("w:1:7: error: `+`")
+}
+
+test "a calculated column gives each row a cell, wherever it's written" {
+  expect outcome("""
+    ducts.share = padded / ducts.main.padded
+    {ducts}
+    ducts.padded = length + 1 [m]
+    show ducts.east.padded
+    show ducts.east.share
+    """)
+    == "ducts.east.padded = 7 [m]\nducts.east.share = 0.530625"
+}
+
+test "a column hides a value but not a formula, and a called formula doesn't see it" {
+  source = "x = 100\nf(n) = n + x\ntable t: x, f\na: 1, 2\nend\n"
+  expect outcome(source + "t.y = x + f\nshow t.a.y") == "t.a.y = 3"
+  expect outcome(source + "t.y = f(f)\nshow t.a.y") == "t.a.y = 102"
+  expect outcome(source + "table u: z\na: 1\nend\nu.y = x\nshow u.a.y") == "u.a.y = 100"
+  expect headline(source + "t.y = g(1)\ng(n) = y") == "w:7:8: error: `y` isn't defined"
+}
+
+fn column_complaint(statements: Str) -> Text { headline(ducts + statements).trim_prefix("w:") }
+
+test column_complaint {
+  "pipes.x = 1"                => "5:1: error: there's no table named `pipes`"
+  "ducts.length = 1"           => "5:1: error: table `ducts` already has a column `length`"
+  "ducts.x = 1\nducts.x = 2"   => "6:1: error: table `ducts` already has a column `x`"
+  "ducts.east.x = 1"           => "5:11: error: expected `=`, but found `.`"
+  "ducts.x = width"            => "5:11: error: `width` isn't defined"
+  "ducts.x = x"                => "5:11: error: `ducts.main.x` depends on itself"
+  "ducts.x = ducts.east.x"     => "5:11: error: `ducts.east.x` depends on itself"
+  "ducts.x = 1 / 0\nv = 1 / 0" => "5:13: error: division by zero"
+}
+
+test "a calculated column's mistakes name the row" {
+  expect outcome(ducts + "ducts.x = length / outlet") == """
+    w:5:18: error: division by zero
+      5 | ducts.x = length / outlet
+        |                  ^
+      in row `main` of table `ducts`
+    """
+  expect outcome("t.z = 2 * y\nt.y = (1 [m])^n\ntable t: n\na: 1\nb: 1\nc: 2\nd: 3\nend") == """
+    w:2:1: error: the cells of `t.y` need the same dimension
+      2 | t.y = (1 [m])^n
+        | ^^^
+      top row:  length
+      this row: length^2 (area)
+      in row `c` of table `t`
+    """
 }

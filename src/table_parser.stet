@@ -75,6 +75,21 @@ fn Parser.read_row(edit self, table_name: Str, columns: [Text], edit rows: Map<T
   for i, (at, body) in take cells { @sheet.add_cell(table_name, row.text, columns[i], at, body) }
 }
 
+fn Parser.is_at_dotted_name(self) -> Bool {
+  @input.peek().kind == :name and @input.ahead(1).text == "."
+}
+
+fn Parser.read_calculated_column(edit self) {
+  first = @input.position
+  table_name = @input.next().text
+  @input.consume(".")
+  column = @read_new_name("the name of a column").text
+  at = @input.span_since(first)
+  @input.consume("=")
+  body = @read_expression([])
+  @calculated.push(Calculated { table_name, column, at, body })
+}
+
 // Reads a column such as `ducts.flow`, or a cell such as `ducts.east.flow`.
 fn Parser.read_dotted_use(edit self) {
   first = @input.position
