@@ -9,6 +9,10 @@ const max_call_depth = 1000
 
 // Says what's wrong with a name that has no definition.
 fn why_undefined(sheet: Sheet, name: Str) -> Text {
+  if name == "sum" and not sheet.tables.is_empty() {
+    return "`sum` takes one whole column, as in `sum(TABLE.COLUMN)`"
+  }
+
   (first, rest) = name.cut('.')
   found = sheet.tables.get(first) else {
     return if rest is none { "`{name}` isn't defined" } else { "there's no table named `{first}`" }
@@ -20,7 +24,7 @@ fn why_undefined(sheet: Sheet, name: Str) -> Text {
     missing = if found.rows.has(second) { "column `{column}`" } else { "row `{second}`" }
     "table `{first}` has no {missing}"
   } else if sheet.columns.has(column_name(first, second)) {
-    "`{name}` is a whole column. {advice}"
+    "`{name}` is a whole column, which only the built-in `sum`, `min` and `max` take. {advice}"
   } else {
     "table `{first}` has no column `{second}`"
   }
@@ -38,12 +42,21 @@ pub fn names_used(definition: Definition) -> List<Text> {
   definition.body.filter_map(step => if step.action is :call(name, _) { name } else { none })
 }
 
-// Each of the names uses the next, and the last uses the first.
-fn cycle_problem(sheet: Sheet, names: [Text]) -> Problem {
-  closing = sheet.definitions[names[names.size - 1]].body.first_where(
-    step => step.action is :call(name, _) and name == names[0]
-  ) else panic("the last definition of a cycle uses the first")
-  Problem(closing.at, "`{names[0]}` depends on itself", ["{names.join(" -> ")} -> {names[0]}"])
+// Each name in `cycle` uses the next, and the last uses the first. A total may be shared with
+// innocent lines, so the report neither names one first nor points into one.
+fn cycle_problem(sheet: Sheet, cycle: [Text]) -> Problem {
+  start = cycle.find_where(name => is_written(sheet, name)) else panic("totals lead to cells")
+  names = cycle[start..] + cycle[..=start]
+  last =
+    names[..cycle.size].find_last_where(name => is_written(sheet, name)) else panic("the first is")
+  closing = sheet.definitions[names[last]].body.first_where(
+    step => step.action is :call(name, _) and name == names[last + 1]
+  ) else panic("each definition of a cycle uses the next")
+  Problem(closing.at, "`{names[0]}` depends on itself", [names.join(" -> ")])
+}
+
+fn is_written(sheet: Sheet, name: Str) -> Bool {
+  sheet.definitions[name].origin is :statement | :cell(_, _, _)
 }
 
 // A named value adds no depth, because it's worked out before anything that uses it.

@@ -241,6 +241,8 @@ fn Parser.read_use(edit self, name: Token) {
   action: sheet.Action = if @parameters.find(name.text) is some(index) {
     sheet.match_arguments(name.text, name.at, 0, count)
     :parameter(index)
+  } else if name.text is "min" | "max" and count == 1 and @has_just_read_column() {
+    :call(name.text, count)
   } else if operations.built_in(name.text) is some(operation) {
     sheet.match_arguments(name.text, name.at, operation.operand_count, count)
     :apply(operation)

@@ -83,13 +83,16 @@ test "a table can't be named like another definition" {
 fn complaint(expression: Str) -> Text { headline("{ducts}show {expression}").trim_prefix("w:5:") }
 
 test complaint {
-  "pipes.east.length" => "6: error: there's no table named `pipes`"
-  "ducts.west.length" => "6: error: table `ducts` has no row `west`"
-  "ducts.east.width"  => "6: error: table `ducts` has no column `width`"
-  "ducts.east"        => "6: error: table `ducts` has no column `east`"
-  "east"              => "6: error: `east` isn't defined"
-  "ducts"             => "6: error: `ducts` is a table. Write `ducts.ROW.COLUMN` for one cell"
-  "2 * ducts.length"  => "10: error: `ducts.length` is a whole column. Write `ducts.ROW.COLUMN` for one cell"
+  "pipes.east.length"      => "6: error: there's no table named `pipes`"
+  "ducts.west.length"      => "6: error: table `ducts` has no row `west`"
+  "ducts.east.width"       => "6: error: table `ducts` has no column `width`"
+  "ducts.east"             => "6: error: table `ducts` has no column `east`"
+  "east"                   => "6: error: `east` isn't defined"
+  "ducts"                  => "6: error: `ducts` is a table. Write `ducts.ROW.COLUMN` for one cell"
+  "sum(ducts.width)"       => "10: error: table `ducts` has no column `width`"
+  "max(ducts.width)"       => "10: error: table `ducts` has no column `width`"
+  "sum(ducts.east.length)" => "6: error: `sum` takes one whole column, as in `sum(TABLE.COLUMN)`"
+  "max(ducts.east.length)" => "6: error: `max` takes 2 arguments, but has 1 here"
 }
 
 test "a written row doesn't see its table's columns" {
@@ -205,4 +208,69 @@ test "a calculated column's mistakes name the row" {
       this row: length^2 (area)
       in row `c` of table `t`
     """
+}
+
+test "sum, min and max cover a column, in any expression" {
+  expect outcome("""
+    table t: x
+      a: 3 [m]
+      b: -1 [m]
+      c: 6 [m]
+    end
+    table u: y
+      only: min(t.x)
+    end
+    share(x) = x / sum(t.x)
+    t.spare = max(t.x) - x
+    show share(t.c.x)
+    show t.b.spare
+    show max(sum(u.y), min(t.spare))
+    """)
+    == "share(t.c.x) = 0.75\nt.b.spare = 7 [m]\nmax(sum(u.y), min(t.spare)) = 0 [m]"
+  expect listing("table t: n\na: 1\nb: 2\nend\nv = (1 [m])^sum(t.n)")
+    == "t.n: dimensionless\nv: length^3 (volume)"
+}
+
+test "a whole column is refused elsewhere" {
+  use = each(
+    "C",
+    "2 * C",
+    "abs(C)",
+    "f(C)",
+    "max(C, 1 [m])",
+    "max(1 [m], C)",
+    "sum(2 * C)",
+    "sum(C, C)",
+  )
+  statement = each("show ", "v = ", "g(x) = ", "ducts.x = ")
+  expect headline("{ducts}f(x) = x\n{statement}{use.replace("C", "ducts.length")}")
+    .contains("error: `ducts.length` is a whole column")
+}
+
+test "a worksheet's own `sum` wins, wherever it's defined" {
+  expect outcome(ducts + "show sum(ducts.east.length)\nsum(x) = 2 * x")
+    == "sum(ducts.east.length) = 12 [m]"
+  expect headline(ducts + "show sum(ducts.length)\n{each("sum(x) = x", "sum = 1")}")
+    .starts_with("w:5:10: error: `ducts.length` is a whole column, which only the built-in `sum`")
+  expect headline("show sum(1)") == "w:1:6: error: `sum` isn't defined"
+}
+
+test "a cycle through a total is reported in the cell, and not at another use of that total" {
+  expect outcome("v = sum(t.x)\ntable t: x\na: 1\nb: sum(t.x) / 4\nend") == """
+    w:4:4: error: `t.b.x` depends on itself
+      4 | b: sum(t.x) / 4
+        |    ^^^
+      t.b.x -> sum(t.x) -> t.b.x
+    """
+}
+
+test "a total of a mixed column is reported as that column" {
+  expect headline("v = sum(t.x)\ntable t: x\nc: 1\nb: 1 [m]\na: 1 [s]\nend")
+    == "w:4:4: error: the cells of `t.x` need the same dimension"
+}
+
+test "a sum that's out of range is refused, but only if it's used" {
+  source = "table t: x\na: 1e308\nb: 1e308\nend\n"
+  expect outcome(source + "show max(t.x)") == "max(t.x) = 1e+308"
+  expect headline(source + "show sum(t.x)").starts_with("w:5:6: error: this number is too large")
 }

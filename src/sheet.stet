@@ -26,7 +26,10 @@ pub fn Step.operand_count(self) -> Size {
   }
 }
 
-pub type Origin = statement | cell(table_name: Text, row: Text, column: Text)
+pub type Origin =
+  | statement
+  | cell(table_name: Text, row: Text, column: Text)
+  | total  // It covers a column, and is written only where it's used.
 
 // A formula, or a named value if it has no parameters. Each cell of a table is a named value too.
 pub data Definition {

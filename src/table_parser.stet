@@ -100,3 +100,7 @@ fn Parser.read_dotted_use(edit self) {
 
   @steps.push(Step { action: :call(parts.join("."), 0), at: @input.span_since(first) })
 }
+
+fn Parser.has_just_read_column(self) -> Bool {
+  @steps.last()?.action is some(:call(name, 0)) and name.count(".") == 1
+}
