@@ -13,6 +13,10 @@ fn why_undefined(sheet: Sheet, name: Str) -> Text {
     return "`sum` takes one whole column, as in `sum(TABLE.COLUMN)`"
   }
 
+  if name is "downstream" | "upstream" and not sheet.tables.is_empty() {
+    return "`{name}` is only for a calculated column, and takes the name of a column of its table"
+  }
+
   (first, rest) = name.cut('.')
   found = sheet.tables.get(first) else {
     return if rest is none { "`{name}` isn't defined" } else { "there's no table named `{first}`" }

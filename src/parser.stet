@@ -2,7 +2,7 @@
 //
 //     statement = "unit" … | "show" sum ["in" unit,+] | name ["(" name,+ ")"] "=" sum
 //               | "table" name ":" name,+ NEWLINE row+ "end" | name "." name "=" sum
-//     row       = name ":" sum,+ NEWLINE
+//     row       = name ["from" name] ":" sum,+ NEWLINE
 //     sum       = product {("+" | "-") product}
 //     product   = signed {("*" | "/") signed}
 //     signed    = "-" signed | operand ["^" signed]
@@ -15,7 +15,7 @@ import ./numbers
 import ./operations { Operation }
 import ./problem { Problem, Span }
 import ./ratio { Ratio }
-import ./sheet { Definition, Literal, Request, Row, Sheet, Step, Table, Target }
+import ./sheet { Definition, Feeder, Literal, Request, Sheet, Step, Table, Target }
 import ./stream { Stream }
 import ./tables { Calculated }
 import ./tokens { Token }

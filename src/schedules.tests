@@ -274,3 +274,91 @@ test "a sum that's out of range is refused, but only if it's used" {
   expect outcome(source + "show max(t.x)") == "max(t.x) = 1e+308"
   expect headline(source + "show sum(t.x)").starts_with("w:5:6: error: this number is too large")
 }
+
+// Each cell is a different power of ten, so a sum's digits say how often it counted each row.
+const systems = """
+  table t: x
+    office from east: 1
+    main: 10
+    east from main: 100
+    lab from east: 1000
+    west from main: 10000
+    exhaust: 100000
+  end
+
+  """
+
+fn along(expression: Str) -> Text {
+  shown = ["office", "main", "east", "lab", "west", "exhaust"].map(row => "show t.{row}.y\n")
+  outcome("{systems}t.y = {expression}\n{shown.join("")}")
+    .lines()
+    .map(line => Text(line.cut_last(' ').1 else ""))
+    .join(" ")
+}
+
+test along {
+  "downstream(x)"                                   => "1 11111 1101 1000 10000 100000"
+  "upstream(x)"                                     => "111 10 110 1110 10010 100000"
+  "downstream(x) + upstream(x) - downstream(x) - x" => "110 0 10 110 10 0"
+}
+
+test "a row's feeder has to be a row of its table, and not in a circle" {
+  expect headline("table u: x\nb: 1\nend\ntable t: x\na from b: 1\nend")
+    == "w:5:8: error: table `t` has no row `b`"
+  expect headline("table t: x\na from a: 1\nend") == "w:2:8: error: row `a` is fed in a circle"
+  expect outcome("table t: x\nspur from a: 1\na from b: 1\nb from c: 1\nc from a: 1\nend") == """
+    w:3:8: error: row `a` is fed in a circle
+      3 | a from b: 1
+        |        ^
+      a from b from c from a
+    """
+}
+
+test "`from` and `end` can be rows that feed one another" {
+  expect outcome("table t: x\nend from from: 1\nfrom: 2\nend\nt.y = upstream(x)\nshow t.end.y")
+    == "t.end.y = 3"
+}
+
+test "upstream and downstream take only a column's name, and only in a calculated column" {
+  function = each("upstream", "downstream")
+  statement = each(
+    "show F(v)",
+    "t.y = F(v)",
+    "t.y = F(2 * x)",
+    "t.y = F(x, x)",
+    "t.y = F(t.main.x)",
+    "t.y = f(x)\nf(x) = F(x)",
+    "table u: v\na: F(v)\nend",
+  )
+  expect headline("{systems}v = 1\n{statement.replace("F", function)}")
+    .contains("error: `{function}` is only for a calculated column")
+  expect headline("{systems}t.y = {function}(t.x)").contains("error: `t.x` is a whole column")
+  expect headline("{systems}t.y = {function}(y)").contains("depends on itself")
+}
+
+test "a worksheet's own upstream or downstream wins" {
+  function = each("upstream", "downstream")
+  expect along("{function}(x)\n{function}(a) = 2 * a") == "2 20 200 2000 20000 200000"
+  expect headline("{systems}t.y = {function}(x)\n{function} = 2").contains("isn't a formula")
+}
+
+test "a cell may use a sum along rows that doesn't cover it" {
+  source = "table t: x\na: 2\nb from a: 3 * t.a.y\nend\nshow t.b.y\n"
+  expect outcome(source + "t.y = upstream(x)") == "t.b.y = 8"
+  expect headline(source + "t.y = downstream(x)").contains("depends on itself")
+}
+
+test "a sum along a mixed column is reported at the first odd cell" {
+  expect headline(
+    "t.y = {each("upstream", "downstream")}(x)\ntable t: x\na from d: 1\nb: t.a.x * 1 [m]\nc from a: 1 [s]\nd: 1 [s]\nend"
+  ) == "w:4:4: error: the cells of `t.x` need the same dimension"
+}
+
+test "a sum along rows that's out of range names its row" {
+  expect outcome("table t: x\na: 1e308\nb from a: 1e308\nend\nt.y = upstream(x)") == """
+    w:5:7: error: this number is too large, or too close to zero
+      5 | t.y = upstream(x)
+        |       ^^^^^^^^
+      in row `b` of table `t`
+    """
+}

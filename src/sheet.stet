@@ -29,7 +29,9 @@ pub fn Step.operand_count(self) -> Size {
 pub type Origin =
   | statement
   | cell(table_name: Text, row: Text, column: Text)
-  | total  // It covers a column, and is written only where it's used.
+  // These two are written only where they're used.
+  | column_total
+  | row_total(table_name: Text, row: Text)
 
 // A formula, or a named value if it has no parameters. Each cell of a table is a named value too.
 pub data Definition {
@@ -43,13 +45,19 @@ pub data Definition {
 pub fn Definition.locate(self, take found: Problem) -> Problem {
   claim result.trail() == found.trail()
 
-  :cell(table_name, row, _) = @origin else return found
+  (table_name, row) = match @origin {
+    :cell(table_name, row, _) | :row_total(table_name, row) => (table_name, row)
+    :statement | :column_total => return found
+  }
+
   Problem { ..found, details: found.details + ["in row `{row}` of table `{table_name}`"] }
 }
 
-pub data Row { at: Span }
+// The name after a row's `from`.
+pub data Feeder { row: Text, at: Span }
 
-pub data Table { rows: Map<Text, Row> }
+// The rows are in the order that they're written in, and `feeders` has those with a `from`.
+pub data Table { rows: Set<Text> = Set(), feeders: Map<Text, Feeder> = Map() }
 
 // These are the names that a worksheet writes, so nothing else can have them.
 pub fn column_name(table_name: Str, column: Str) -> Text { "{table_name}.{column}" }

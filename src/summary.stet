@@ -29,7 +29,7 @@ pub fn list_dimensions(checked: Checked) -> Text {
         if checked.sheet.columns[whole][0] != name { continue }
         whole
       }
-      :total => continue
+      :column_total | :row_total(_, _) => continue
     }
 
     output.add("{heading}: {describe(signature.result)}\n")

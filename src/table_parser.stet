@@ -10,7 +10,9 @@ fn Parser.is_at_table_end(self) -> Bool {
   @input.peek().text == "end" and @input.ahead(1).kind == :line_end
 }
 
-fn Parser.is_at_row(self) -> Bool { @input.peek().kind == :name and @input.ahead(1).text == ":" }
+fn Parser.is_at_row(self) -> Bool {
+  @input.peek().kind == :name and @input.ahead(1).text is ":" | "from"
+}
 
 fn Parser.read_table(edit self) {
   @input.consume("table")
@@ -19,7 +21,7 @@ fn Parser.read_table(edit self) {
   columns = @read_heading(name.text)
   @input.end_statement()
 
-  var rows = Map<Text, Row>()
+  var found = Table {}
   loop {
     if @input.is_at_end() { fail Problem(name.at, "table `{name.text}` has no `end`") }
     if @is_at_table_end() { break }
@@ -27,16 +29,16 @@ fn Parser.read_table(edit self) {
       fail @input.expected("a row such as `name: 1, 2`, or the `end` of table `{name.text}`")
     }
 
-    @read_row(name.text, columns, edit rows)
+    @read_row(name.text, columns, edit found)
     @input.end_statement()
   }
 
-  if rows.is_empty() {
+  if found.rows.is_empty() {
     fail Problem(name.at, "table `{name.text}` needs at least one row")
   }
 
   @input.consume("end")
-  @sheet.tables[name.text] = Table { rows }
+  @sheet.tables[name.text] = found
 }
 
 fn Parser.read_heading(edit self, table_name: Str) -> List<Text> {
@@ -49,13 +51,18 @@ fn Parser.read_heading(edit self, table_name: Str) -> List<Text> {
   }
 }
 
-fn Parser.read_row(edit self, table_name: Str, columns: [Text], edit rows: Map<Text, Row>) {
+fn Parser.read_row(edit self, table_name: Str, columns: [Text], edit found: Table) {
   row = @input.next()
-  if rows.has(row.text) {
+  if found.rows.has(row.text) {
     fail Problem(row.at, "table `{table_name}` already has a row `{row.text}`")
   }
 
-  rows[row.text] = Row { at: row.at }
+  found.rows.add(row.text)
+  if @input.eat("from") {
+    feeder = @input.name("the name of a row")
+    found.feeders[row.text] = Feeder { row: feeder.text, at: feeder.at }
+  }
+
   @input.consume(":")
   var cells = List<(Span, List<Step>)>()
   loop {

@@ -1,5 +1,6 @@
 // Writes out what a worksheet says about whole columns as named values: one for each cell, and one
 // for each total. So the checker and the evaluator treat them as if they'd been written by hand.
+import ./feeds { Direction }
 import ./operations { Operation }
 import ./problem { Problem, Span }
 import ./sheet { Definition, Sheet, Step, cell_name, column_name }
@@ -17,6 +18,9 @@ table covering(function: Str) -> Operation? {
   else  => none
 }
 
+// No definition in a worksheet can have such a name.
+fn total_name(function: Str, operand: Str) -> Text { "{function}({operand})" }
+
 fn use_of(name: Str, at: Span) -> Step { Step { action: :call(name, 0), at } }
 
 // Returns `a + b + c`, or the same with another operation. A very long sum is rounded as it goes,
@@ -31,18 +35,49 @@ fn combined(operation: Operation, names: [Text], at: Span) -> List<Step> {
   body
 }
 
-// If `function(operand)` covers a column, returns the name of a value that's defined as that. All
-// its uses share the one value.
-fn define_total(edit sheet: Sheet, function: Str, operand: Str, at: Span) -> Text? {
+// Returns the name of a value such as `sum(ducts.flow)`, which all its uses share.
+fn column_total(edit sheet: Sheet, function: Str, column: Str, at: Span) -> Text? {
   operation = try covering(function)
-  if not sheet.columns.has(operand) { return none }
-  name = "{function}({operand})"
+  if not sheet.columns.has(column) { return none }
+  name = total_name(function, column)
   if not sheet.definitions.has(name) {
-    body = combined(operation, sheet.columns[operand], at)
-    sheet.definitions[name] = Definition { at, body, origin: :total }
+    body = combined(operation, sheet.columns[column], at)
+    sheet.definitions[name] = Definition { at, body, origin: :column_total }
   }
 
   name
+}
+
+// Returns the name of a value such as `downstream(ducts.east.outlet)`. The first use defines one
+// for every row.
+fn row_total(edit sheet: Sheet, function: Str, place: Place, column: Str, at: Span) -> Text? {
+  direction = try Direction.from_name(function)
+  table_name = place.table_name
+  if not sheet.columns.has(column_name(table_name, column)) { return none }
+  name = total_name(function, cell_name(table_name, place.row, column))
+  if sheet.definitions.has(name) { return name }
+
+  next = feeds.next_rows(sheet.tables[table_name], direction)
+  for row in sheet.tables[table_name].rows {
+    cell = cell_name(table_name, row, column)
+    others = (next.get(row) else []).map(
+      other => total_name(function, cell_name(table_name, other, column))
+    )
+    sheet.definitions[total_name(function, cell)] = Definition {
+      at,
+      body: combined(:add, others + [cell], at),
+      origin: :row_total(table_name, row),
+    }
+  }
+
+  name
+}
+
+// Returns none unless `function(operand)` is a total. The worksheet's own definitions win.
+fn total(edit sheet: Sheet, function: Str, operand: Str, place: Place?, at: Span) -> Text? {
+  if sheet.definitions.has(function) { return none }
+  column_total(edit sheet, function, operand, at)
+    else row_total(edit sheet, function, try place, operand, at)
 }
 
 // `place` is none outside a calculated column. A name that this can't resolve is left as it is, for
@@ -55,10 +90,9 @@ fn resolved(edit sheet: Sheet, body: [Step], place: Place?) -> List<Step> {
         and sheet.columns.has(column_name(here.table_name, name)) {
       steps.push(use_of(cell_name(here.table_name, here.row, name), step.at))
     } else if step.action is :call(function, 1)
-        and not sheet.definitions.has(function)
         and body[i - 1].action is :call(operand, 0)
-        and define_total(edit sheet, function, operand, step.at) is some(total) {
-      steps[steps.size - 1] = use_of(total, step.at)
+        and total(edit sheet, function, operand, place, step.at) is some(name) {
+      steps[steps.size - 1] = use_of(name, step.at)
     } else {
       steps.push(step)
     }
@@ -68,6 +102,8 @@ fn resolved(edit sheet: Sheet, body: [Step], place: Place?) -> List<Step> {
 }
 
 pub fn write_out(edit sheet: Sheet, calculated: [Calculated]) {
+  for name, found in sheet.tables { feeds.check(name, found) }
+
   var places = Map<Text, Place>()
   for each in calculated {
     found = sheet.tables.get(each.table_name)
