@@ -1,10 +1,11 @@
 // Calculates a checked worksheet. Every value here is a number of SI units.
+import unicode
 import ./checker { Checked }
 import ./dimension { Dimension }
 import ./numbers { Digits }
 import ./problem { Call, Problem, Span }
 import ./ratio { Ratio }
-import ./sheet { Request, Sheet, Step }
+import ./sheet { Request, Schedule, Sheet, Step, Target, cell_name }
 import ./value_rules { call_has_value, has_value, steps_give }
 
 // The calculation of one definition or request.
@@ -82,6 +83,11 @@ fn call_text(name: Str, parameters: [Text], arguments: [Ratio]) -> Text {
   "{name}({given.join(", ")}), in SI units"
 }
 
+fn number_in(target: Target, value: Ratio, digits: Digits) -> Text {
+  number = target.unit.from_si(value) else fail Problem(target.at, numbers.out_of_range)
+  numbers.format(number, digits)
+}
+
 // Writes the value once for each unit that was asked for, or else in SI.
 fn result_text(request: Request, value: Ratio, measures: Dimension, digits: Digits) -> Text {
   if request.targets.is_empty() {
@@ -93,15 +99,47 @@ fn result_text(request: Request, value: Ratio, measures: Dimension, digits: Digi
     }
   }
 
-  request.targets
-    .map(target => {
-      number = target.unit.from_si(value) else fail Problem(target.at, numbers.out_of_range)
-      "{numbers.format(number, digits)} {target.text}"
-    })
-    .join(" = ")
+  request.targets.map(target => "{number_in(target, value, digits)} {target.text}").join(" = ")
 }
 
-// Returns a line for each request, or fails at the first calculation that has no answer.
+fn column_heading(request: Request, measures: Dimension) -> Text {
+  if request.targets.first() is some(target) { return "{request.label} {target.text}" }
+  unit = dimension.standard_unit(measures) else return request.label
+  "{request.label} [{unit}]"
+}
+
+fn cell_text(sheet: Sheet, cell: Text, value: Ratio, request: Request, digits: Digits) -> Text {
+  target = request.targets.first() else return numbers.format(value, digits)
+  number_in(target, value, digits) catch e { fail sheet.definitions[cell].locate(e) }
+}
+
+fn schedule_text(
+  checked: Checked,
+  values: Map<Text, Ratio>,
+  schedule: Schedule,
+  digits: Digits,
+) -> Text {
+  sheet = checked.sheet
+  headings =
+    schedule.requests.map(i => column_heading(sheet.requests[i], checked.result_dimensions[i]))
+  var lines: List<List<Text>> = [[schedule.table_name] + headings]
+  for row in sheet.tables[schedule.table_name].rows {
+    var line: List<Text> = [row]
+    for i in schedule.requests {
+      cell = cell_name(schedule.table_name, row, sheet.requests[i].label)
+      line.push(cell_text(sheet, cell, values[cell], sheet.requests[i], digits))
+    }
+
+    lines.push(line)
+  }
+
+  unicode.format_table(
+    lines,
+    [unicode.Align.left] + List.filled(headings.size, unicode.Align.right),
+  )
+}
+
+// Returns what each `show` line asks for, or fails at the first calculation that has no answer.
 pub fn evaluate(checked: Checked, digits: Digits) -> Text {
   // Each result is what its expression is worth, whatever was calculated before it.
   claim before result_text(request, value, _, _) {
@@ -126,12 +164,18 @@ pub fn evaluate(checked: Checked, digits: Digits) -> Text {
   }
 
   var output = ""
-  for i, request in sheet.requests {
-    var calculation = Calculation { sheet, values }
-    value = calculation.follow(request.body, [])
-    output.add(
-      "{request.label} = {result_text(request, value, checked.result_dimensions[i], digits)}\n"
-    )
+  for show in sheet.shows {
+    match show {
+      :single(i) => {
+        request = sheet.requests[i]
+        var calculation = Calculation { sheet, values }
+        value = calculation.follow(request.body, [])
+        output.add(
+          "{request.label} = {result_text(request, value, checked.result_dimensions[i], digits)}\n"
+        )
+      }
+      :schedule(schedule) => output.add(schedule_text(checked, values, schedule, digits))
+    }
   }
 
   output

@@ -2,6 +2,7 @@
 //
 //     statement = "unit" … | "show" sum ["in" unit,+] | name ["(" name,+ ")"] "=" sum
 //               | "table" name ":" name,+ NEWLINE row+ "end" | name "." name "=" sum
+//               | "show" name ":" (name ["in" unit]),+
 //     row       = name ["from" name] ":" sum,+ NEWLINE
 //     sum       = product {("+" | "-") product}
 //     product   = signed {("*" | "/") signed}
@@ -15,7 +16,7 @@ import ./numbers
 import ./operations { Operation }
 import ./problem { Problem, Span }
 import ./ratio { Ratio }
-import ./sheet { Definition, Feeder, Literal, Request, Sheet, Step, Table, Target }
+import ./sheet { Definition, Feeder, Literal, Request, Schedule, Sheet, Step, Table, Target }
 import ./stream { Stream }
 import ./tables { Calculated }
 import ./tokens { Token }
@@ -44,7 +45,7 @@ fn Parser.read_statement(edit self) {
   if @input.eat("unit") {
     @known_units.declare(edit @input)
   } else if @input.eat("show") {
-    @read_request()
+    if @is_at_schedule() { @read_schedule() } else { @read_request() }
   } else if @is_at_table() {
     @read_table()
   } else if @is_at_dotted_name() {
@@ -104,6 +105,7 @@ fn Parser.read_request(edit self) {
   label = @input.text_since(first)
   var targets = List<Target>()
   while @input.eat(if targets.is_empty() { "in" } else { "," }) { targets.push(@read_target()) }
+  @sheet.shows.push(:single(@sheet.requests.size))
   @sheet.requests.push(Request { label, body, targets })
 }
 

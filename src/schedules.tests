@@ -362,3 +362,50 @@ test "a sum along rows that's out of range names its row" {
       in row `b` of table `t`
     """
 }
+
+test "a schedule is printed in its place, with its rows as written" {
+  expect outcome("""
+    show 1
+    show t: x in [mm], n, x, x in [ km ]
+    show 2
+    table t: n, x
+      trunk from Δ: -1234567, 1 [ft]
+      Δ: 0.5, 2 [m]
+      风量: 3, 0 [m]
+    end
+    """)
+    == """
+      1 = 1
+      t      x [mm]             n   x [m]   x [ km ]
+      trunk   304.8  -1.23457e+06  0.3048  0.0003048
+      Δ        2000           0.5       2      0.002
+      风量        0             3       0          0
+      2 = 2
+      """
+}
+
+fn schedule_complaint(line: Str) -> Text { column_complaint(line) }
+
+test schedule_complaint {
+  "show pipes: length"                         => "5:6: error: there's no table named `pipes`"
+  "show ducts: length, width"                  => "5:21: error: table `ducts` has no column `width`"
+  "show ducts:"                                => "5:12: error: expected the name of a column, but found the end of the line"
+  "show ducts: length in [m], [ft]"            => "5:28: error: expected the name of a column, but found `[`"
+  "show ducts: length in [m], outlet in [fpm]" => "5:38: error: this result can't be shown in [fpm]"
+}
+
+test "a schedule needs a table, even in a worksheet that has none" {
+  expect headline("t = 1\nshow t: x") == "w:2:6: error: there's no table named `t`"
+}
+
+test "a cell that's too large for its unit names its row" {
+  report = outcome("table t: x\na: 1 [m]\nb: 1e308 [m]\nend\nshow t: x in [mm]")
+  expect report.starts_with("w:5:14: error: this number is too large")
+  expect report.ends_with("in row `b` of table `t`")
+}
+
+test "--check lists nothing for a schedule, but checks its units" {
+  source = "table t: x\na: 1 [m]\nend\n"
+  expect listing(source + "show t: x, x\nshow 1") == "t.x: length\nshow 1: dimensionless"
+  expect listing(source + "show t: x in [s]") fails _
+}

@@ -66,12 +66,20 @@ pub fn cell_name(table_name: Str, row: Str, column: Str) -> Text { "{table_name}
 // A unit that a result is wanted in.
 pub data Target { unit: Unit, text: Text, at: Span }
 
-// A `show` line. `label` is the expression as it was written.
+// An expression in a `show` line, and `label` is how it was written. A schedule has one of these
+// for each column that it lists, whose expression is that column's top cell.
 pub data Request { label: Text, body: List<Step>, targets: List<Target> }
+
+// A line such as `show ducts: flow, run`. `at` is the table's name.
+pub data Schedule { table_name: Text, at: Span, requests: List<Size> }
+
+// A `show` line, with the positions of its requests in the sheet.
+pub type Show = single(request: Size) | schedule(Schedule)
 
 pub data Sheet {
   definitions: Map<Text, Definition> = Map(),
   requests: List<Request> = [],
+  shows: List<Show> = [],
   tables: Map<Text, Table> = Map(),
   columns: Map<Text, List<Text>> = Map(),  // The names of each column's cells, from the top.
 }

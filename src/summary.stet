@@ -13,7 +13,7 @@ fn parameter_text(name: Str, needed: Dimension) -> Text {
 }
 
 // Returns a line for each definition and column, in the worksheet's order, and then one for each
-// request.
+// `show` line that isn't a schedule.
 pub fn list_dimensions(checked: Checked) -> Text {
   var output = ""
   for name, definition in checked.sheet.definitions {
@@ -35,8 +35,9 @@ pub fn list_dimensions(checked: Checked) -> Text {
     output.add("{heading}: {describe(signature.result)}\n")
   }
 
-  for i, request in checked.sheet.requests {
-    output.add("show {request.label}: {describe(checked.result_dimensions[i])}\n")
+  for show in checked.sheet.shows {
+    :single(i) = show else continue
+    output.add("show {checked.sheet.requests[i].label}: {describe(checked.result_dimensions[i])}\n")
   }
 
   output

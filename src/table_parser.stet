@@ -111,3 +111,23 @@ fn Parser.read_dotted_use(edit self) {
 fn Parser.has_just_read_column(self) -> Bool {
   @steps.last()?.action is some(:call(name, 0)) and name.count(".") == 1
 }
+
+fn Parser.is_at_schedule(self) -> Bool {
+  @input.peek().kind == :name and @input.ahead(1).text == ":"
+}
+
+fn Parser.read_schedule(edit self) {
+  name = @input.next()
+  @input.consume(":")
+  var requests = List<Size>()
+  loop {
+    column = @input.name("the name of a column")
+    targets: List<Target> = if @input.eat("in") { [@read_target()] } else { [] }
+    use = Step { action: :call(sheet.column_name(name.text, column.text), 0), at: column.at }
+    requests.push(@sheet.requests.size)
+    @sheet.requests.push(Request { label: column.text, body: [use], targets })
+    if not @input.eat(",") { break }
+  }
+
+  @sheet.shows.push(:schedule(Schedule { table_name: name.text, at: name.at, requests }))
+}

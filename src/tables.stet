@@ -101,24 +101,44 @@ fn resolved(edit sheet: Sheet, body: [Step], place: Place?) -> List<Step> {
   steps
 }
 
-pub fn write_out(edit sheet: Sheet, calculated: [Calculated]) {
-  for name, found in sheet.tables { feeds.check(name, found) }
+fn require_table(sheet: Sheet, name: Str, at: Span) {
+  if not sheet.tables.has(name) { fail Problem(at, "there's no table named `{name}`") }
+}
 
+// Gives each row a copy of each calculated column's expression, and returns where those cells are.
+fn add_cells(edit sheet: Sheet, calculated: [Calculated]) -> Map<Text, Place> {
   var places = Map<Text, Place>()
   for each in calculated {
-    found = sheet.tables.get(each.table_name)
-      else fail Problem(each.at, "there's no table named `{each.table_name}`")
-    rows = found.rows.keys()
-    sheet.add_column(each.table_name, each.column, each.at)
-    for row in rows {
-      sheet.add_cell(each.table_name, row, each.column, each.at, each.body)
-      places[cell_name(each.table_name, row, each.column)] = Place {
-        table_name: each.table_name,
-        row,
-      }
+    table_name = each.table_name
+    require_table(sheet, table_name, each.at)
+    sheet.add_column(table_name, each.column, each.at)
+    for row in sheet.tables[table_name].rows.keys() {
+      sheet.add_cell(table_name, row, each.column, each.at, each.body)
+      places[cell_name(table_name, row, each.column)] = Place { table_name, row }
     }
   }
 
+  places
+}
+
+// A unit suits a whole column if it suits the top cell, so that's what a schedule asks for.
+fn request_top_cells(edit sheet: Sheet) {
+  for show in sheet.shows {
+    :schedule(schedule) = show else continue
+    require_table(sheet, schedule.table_name, schedule.at)
+    for i in schedule.requests {
+      edit request = sheet.requests[i]
+      if sheet.columns.get(column_name(schedule.table_name, request.label)) is some(cells) {
+        request.body[0].action = :call(cells[0], 0)
+      }
+    }
+  }
+}
+
+pub fn write_out(edit sheet: Sheet, calculated: [Calculated]) {
+  for name, found in sheet.tables { feeds.check(name, found) }
+  places = add_cells(edit sheet, calculated)
+  request_top_cells(edit sheet)
   if sheet.tables.is_empty() { return }
   for name in sheet.definitions.keys() {
     body = resolved(edit sheet, copy sheet.definitions[name].body, places.get(name))
