@@ -84,3 +84,197 @@ test "the office example" with scenarios {
       """
   })
 }
+
+const schedule: [u8] = embed "../examples/schedule.air"
+
+test "the schedule example" with scenarios {
+  with_tool(() => {
+    write_file("s.air", schedule)
+    expect run_command("--digits 4 s.air") == CommandResult {
+      stdout: """
+        ducts   flow [cfm]  d [in]  speed [fpm]  run [Pa]  damper [Pa]
+        main          1441      18        815.3     10.63        68.76
+        office         250       8        716.2     44.82        34.58
+        east         840.7      14        786.4     25.36        54.04
+        lab          190.7       6        971.2      79.4            0
+        west           600      12        763.9     28.71        50.69
+        max(ducts.run) = 79.4 [Pa] = 0.3188 [inH2O]
+        ducts.main.flow * max(ducts.run) / 0.6 = 89.98 [W]
+
+        """,
+    }
+  })
+}
+
+test "a table may come last, with several systems and cells that use others" with scenarios {
+  with_tool(() => {
+    write_file(
+      "s.air",
+      """
+        show t: length in [ft], length, run in [in], share
+        show sum(t.length) in [ft]
+        show min(t.run) in [in]
+        t.share = downstream(length) / sum(t.length)
+        t.run = upstream(length)
+        table t: length
+          end from supply: 24 [in]
+          supply: 3 [ft]
+          exhaust: t.supply.length + t.end.length
+        end
+
+        """,
+    )
+    expect run_command("s.air") == CommandResult {
+      stdout: """
+        t        length [ft]  length [m]  run [in]  share
+        end                2      0.6096        60    0.2
+        supply             3      0.9144        36    0.5
+        exhaust            5       1.524        60    0.5
+        sum(t.length) = 10 [ft]
+        min(t.run) = 36 [in]
+
+        """,
+    }
+  })
+}
+
+test "a worksheet's own definitions win over the words for tables" with scenarios {
+  with_tool(() => {
+    write_file(
+      "s.air",
+      """
+        table = 2
+        end = 3
+        from = 4
+        sum(a, b) = a + b
+        speed = 5 [m/s]
+        area(flow) = flow / speed
+        table rooms: flow, speed
+          hall: 500 [L/s], 1.25 [m/s]
+          shop: 1 [m^3/s], speed - 1 [m/s]
+        end
+        rooms.area = area(flow)
+        rooms.own = flow / speed
+        show rooms: area, own
+        show sum(table, end) * from
+
+        """,
+    )
+    expect run_command("s.air") == CommandResult {
+      stdout: """
+        rooms  area [m^2]  own [m^2]
+        hall          0.1        0.4
+        shop          0.2       0.25
+        sum(table, end) * from = 20
+
+        """,
+    }
+  })
+}
+
+test "--check lists columns among the values" with scenarios {
+  with_tool(() => {
+    write_file(
+      "s.air",
+      """
+        ducts.run = upstream(length)
+        limit = 100 [ft]
+        table ducts: outlet, length
+          main: 0 [cfm], 40 [ft]
+          east from main: 400 [cfm], 6 [m]
+        end
+        ducts.spread = length / outlet * 1 [m^2/s]
+        show ducts: run in [ft]
+        show max(ducts.run) / limit
+
+        """,
+    )
+    expect run_command("--check s.air") == CommandResult {
+      stdout: """
+        ducts.run: length
+        limit: length
+        ducts.outlet: length^3/time (airflow)
+        ducts.length: length
+        ducts.spread: dimensionless
+        show max(ducts.run) / limit: dimensionless
+
+        """,
+    }
+  })
+}
+
+test "a mixed column stops the run" with scenarios {
+  with_tool(() => {
+    write_file(
+      "s.air",
+      """
+        show 1 [m]
+        table ducts: outlet, length
+          main: 0 [cfm], 40 [ft]
+          east from main: 200 [L/s], 6 [m]
+          west from main: 400 [fpm], 25 [ft]
+        end
+
+        """,
+    )
+    ended = run_command("s.air")
+    expect ended.exit_code == 1 and ended.stdout == "" and ended.stderr.contains("s.air:5:")
+  })
+}
+
+test "a cell with no answer stops the run" with scenarios {
+  with_tool(() => {
+    write_file(
+      "s.air",
+      """
+        table ducts: outlet, length
+          main: 100 [cfm], 40 [ft]
+          capped from main: 0 [cfm], 2 [ft]
+        end
+        ducts.flow = downstream(outlet)
+        ducts.ratio = length / flow
+        show ducts: flow in [cfm]
+
+        """,
+    )
+    ended = run_command("s.air")
+    expect ended.exit_code == 1 and ended.stdout == "" and ended.stderr.contains("capped")
+  })
+}
+
+test "rows that feed one another in a circle stop the run" with scenarios {
+  with_tool(() => {
+    write_file(
+      "s.air",
+      """
+        table ducts: length
+          main: 40 [ft]
+          east from west: 6 [m]
+          west from east: 25 [ft]
+        end
+        show sum(ducts.length)
+
+        """,
+    )
+    ended = run_command("s.air")
+    expect ended.exit_code == 1 and ended.stdout == "" and ended.stderr.contains("east")
+  })
+}
+
+test "a cell that depends on itself stops the run" with scenarios {
+  with_tool(() => {
+    write_file(
+      "s.air",
+      """
+        table ducts: length
+          main: 40 [ft]
+          east from main: sum(ducts.length) / 4
+        end
+        show ducts: length
+
+        """,
+    )
+    ended = run_command("s.air")
+    expect ended.exit_code == 1 and ended.stdout == "" and ended.stderr.contains("itself")
+  })
+}
