@@ -38,6 +38,35 @@ spec fn has_bad_value(sheet: Sheet, problem: Problem) -> Bool {
   }
 }
 
+spec fn value_has_dimension(sheet: Sheet, name: Text, found: Dimension) -> Bool {
+  sheet.definitions.get(name) is some(definition) and has_dimension(sheet, definition.body, found)
+}
+
+// Says that `problem` points to a cell whose dimension really isn't that of its column's top cell.
+spec fn has_odd_cell(sheet: Sheet, problem: Problem) -> Bool {
+  any _, cells in sheet.columns {
+    any cell in cells {
+      sheet.definitions.get(cell)?.at == problem.at and any top: Dimension, found: Dimension {
+        value_has_dimension(sheet, cells[0], top)
+          and value_has_dimension(sheet, cell, found)
+          and found != top
+      }
+    }
+  }
+}
+
+spec fn has_uniform_columns(sheet: Sheet, signatures: Map<Text, Signature>) -> Bool {
+  every _, cells in sheet.columns {
+    every cell in cells {
+      if is_value(sheet, cells[0]) and is_value(sheet, cell) {
+        signatures.get(cells[0]) is some(top)
+          and signatures.get(cell) is some(own)
+          and own.result == top.result
+      }
+    }
+  }
+}
+
 spec fn is_bad_request(sheet: Sheet, request: Request, problem: Problem) -> Bool {
   is_blamed(sheet, request.body, [], problem.trail()) or any found: Dimension {
     has_dimension(sheet, request.body, found) and any target in request.targets {
@@ -248,20 +277,30 @@ fn Walk.check_formula(edit self, name: Str, formula: Definition) -> Signature {
 // Returns the first cell whose dimension isn't the top one's. A cell that a mismatch has left with
 // no dimension can't be compared.
 fn first_odd_cell(cells: [Text], values: Map<Text, Fact>) -> Text? {
+  claim (result is none) == every cell in cells { not is_odd(cells[0], cell, values) }
+  claim if result is some(odd) {
+    any i, cell in cells {
+      cell == odd
+        and is_odd(cells[0], odd, values)
+        and every above in cells[..i] { not is_odd(cells[0], above, values) }
+    }
+  }
+
   top = try values.get(try cells.first())
   cells.first_where(cell => values.get(cell) is some(fact) and fact.dimension != top.dimension)
 }
 
-// One mixed column can spoil others, so this reports the odd cell that's earliest in `order`.
-fn check_columns(sheet: Sheet, order: [Text], values: Map<Text, Fact>) {
-  odd_cells = sheet.columns.filter_map((column, cells) => {
-    first_odd_cell(cells, values).map(cell => (Text(column), Text(cells[0]), cell))
-  })
+fn odd_cell_problem(
+  sheet: Sheet,
+  column: Str,
+  top: Text,
+  odd: Text,
+  values: Map<Text, Fact>,
+) -> Problem {
+  claim sheet.definitions.get(odd)?.at == result.at
 
-  (column, top, odd) =
-    odd_cells.min_by(found => order.find(found.2) else panic("it's listed")) else return
   definition = sheet.definitions[odd]
-  fail definition.locate(
+  definition.locate(
     inference.mismatch(
       Unknowns(),
       definition.at,
@@ -272,10 +311,39 @@ fn check_columns(sheet: Sheet, order: [Text], values: Map<Text, Fact>) {
   )
 }
 
+// One mixed column can spoil others, so this reports the odd cell that's earliest in `order`.
+fn check_columns(sheet: Sheet, order: [Text], values: Map<Text, Fact>) {
+  proved require are_right_values(sheet, values)
+  claim if succeeds { has_no_odd_cell(sheet, values) }
+  claim if fails problem { has_odd_cell(sheet, problem) }
+
+  var earliest: Problem? = none, earliest_position = order.size
+  for column, cells in sheet.columns {
+    invariant if earliest is some(found) { has_odd_cell(sheet, found) }
+
+    odd = first_odd_cell(cells, values) else continue
+    position = order.find(odd) else panic("the order has every definition")
+    if earliest is none or position < earliest_position {
+      found = odd_cell_problem(sheet, column, cells[0], odd, values)
+      proof odd_cell_is_real(sheet, column, odd, values, found)
+      earliest = found
+      earliest_position = position
+    }
+  }
+
+  if earliest is some(found) { fail found }
+}
+
 // Checks the named values and the columns. `order` has the definitions in an order that works.
 fn check_values(sheet: Sheet, order: [Text]) -> Map<Text, Fact> {
-  claim if fails problem { has_bad_value(sheet, problem) }
-  claim if succeeds { are_right_values(sheet, result) }
+  claim if fails problem {
+    has_bad_value(sheet, problem) or has_odd_cell(sheet, problem)
+  }
+
+  claim if succeeds {
+    are_right_values(sheet, result) and has_no_odd_cell(sheet, result)
+  }
+
   claim if succeeds {
     every name in order {
       if is_value(sheet, name) { result.has(name) }
@@ -285,8 +353,15 @@ fn check_values(sheet: Sheet, order: [Text]) -> Map<Text, Fact> {
   // A mismatch may only be the effect of a mixed column. So the check goes on with all that doesn't
   // depend on it, and the columns are compared before it's reported.
   var values = Map<Text, Fact>(), first_problem: Problem? = none, spoiled = Set<Text>()
-  for name in order {
+  for done, name in order {
     invariant are_right_values(sheet, values)
+    invariant if first_problem is some(found) {
+      has_bad_value(sheet, found)
+    } else {
+      every earlier in order[..done] {
+        if is_value(sheet, earlier) { values.has(earlier) }
+      }
+    }
 
     definition = sheet.definitions[name]
     if first_problem is not none and names.names_used(definition).any(used => spoiled.has(used)) {
@@ -325,7 +400,10 @@ pub fn check(sheet: Sheet) -> Checked {
     }
   }
 
-  // Nor has any `show` line, and each of its units suits its result.
+  // A column's cells share one dimension.
+  claim if succeeds { has_uniform_columns(sheet, result.signatures) }
+
+  // No `show` line has a mismatch, and each of its units suits its result.
   claim if succeeds {
     result.result_dimensions.size == sheet.requests.size and every i, request in sheet.requests {
       can_be_shown(sheet, request, result.result_dimensions[i])
@@ -337,6 +415,7 @@ pub fn check(sheet: Sheet) -> Checked {
     names.resolve failed _
       or Walk.check_formula failed _
       or has_bad_value(sheet, problem)
+      or has_odd_cell(sheet, problem)
       or any request in sheet.requests { is_bad_request(sheet, request, problem) }
   }
 
@@ -357,6 +436,7 @@ pub fn check(sheet: Sheet) -> Checked {
       if is_value(sheet, earlier) {
         signatures.get(earlier) is some(signature)
           and has_dimension(sheet, sheet.definitions[earlier].body, signature.result)
+          and identical(signature.result, values[earlier].dimension)
       }
     }
 
@@ -369,5 +449,6 @@ pub fn check(sheet: Sheet) -> Checked {
     }
   }
 
+  proof columns_are_listed_alike(sheet, values, signatures)
   Checked { sheet, order, signatures, result_dimensions }
 }

@@ -153,6 +153,14 @@ pub fn evaluate(checked: Checked, digits: Digits) -> Text {
     }
   }
 
+  // The same goes for each cell of a schedule, and for each heading.
+  claim before cell_text(_, cell, value, _, _) { call_has_value(checked.sheet, cell, [], value) }
+  claim before column_heading(request, measures) {
+    any i, found in checked.result_dimensions {
+      found == measures and checked.sheet.requests.get(i) == request
+    }
+  }
+
   sheet = checked.sheet
   var values = Map<Text, Ratio>()
   for name in checked.order {

@@ -43,7 +43,7 @@ pub data Definition {
 
 // Adds the row that this definition belongs to, if any, to a problem that was found in it.
 pub fn Definition.locate(self, take found: Problem) -> Problem {
-  claim result.trail() == found.trail()
+  claim result.at == found.at and result.trail() == found.trail()
 
   (table_name, row) = match @origin {
     :cell(table_name, row, _) | :row_total(table_name, row) => (table_name, row)
