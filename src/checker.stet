@@ -319,8 +319,6 @@ fn check_columns(sheet: Sheet, order: [Text], values: Map<Text, Fact>) {
 
   var earliest: Problem? = none, earliest_position = order.size
   for column, cells in sheet.columns {
-    invariant if earliest is some(found) { has_odd_cell(sheet, found) }
-
     odd = first_odd_cell(cells, values) else continue
     position = order.find(odd) else panic("the order has every definition")
     if earliest is none or position < earliest_position {

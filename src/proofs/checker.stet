@@ -71,10 +71,16 @@ proof fn odd_cell_is_real(
   claim has_odd_cell(sheet, problem)
 
   top = sheet.columns[column][0]
-  right_facts_have_dimensions(sheet, sheet.definitions[top].body, values[top])
-  right_facts_have_dimensions(sheet, sheet.definitions[odd].body, values[odd])
-  prove value_has_dimension(sheet, top, values[top].dimension)
-  prove value_has_dimension(sheet, odd, values[odd].dimension)
+
+  // The top cell really has the dimension that was found for it.
+  prove value_has_dimension(sheet, top, values[top].dimension) by {
+    right_facts_have_dimensions(sheet, sheet.definitions[top].body, values[top])
+  }
+
+  // So has the odd one, and the two differ.
+  prove value_has_dimension(sheet, odd, values[odd].dimension) by {
+    right_facts_have_dimensions(sheet, sheet.definitions[odd].body, values[odd])
+  }
 }
 
 proof fn columns_are_listed_alike(

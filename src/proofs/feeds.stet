@@ -48,8 +48,6 @@ proof fn upstream_counts_once(
       times,
       if leads_to(found, levels, counted, feeder) { feeder } else { none },
     )
-  } else {
-    only_one_counts(listed(next, row), times, none)
   }
 }
 
@@ -82,7 +80,6 @@ proof fn only_one_branch_leads_there(
 
   if feeder_of(found, last) is some(feeder) {
     only_one_branch_leads_there(found, levels, deepest, first, branch, feeder)
-    feeders_are_higher(found, levels, branch, feeder)
   }
 }
 
