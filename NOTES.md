@@ -8,8 +8,8 @@
 ## Rules that must always hold
 1. Changing the units that I write a value in, or ask for a result in, never changes the physical
    answer.
-2. If my worksheet has a dimension mismatch anywhere, nothing is calculated and no result is printed.
-   The one exception is an unused formula that can't be checked in full.
+2. If my worksheet has a dimension mismatch anywhere, nothing is calculated and no result is
+printed. The one exception is an unused formula that can't be checked in full.
 3. A mismatch points to the operator responsible, and shows both dimensions and the calls that led
    there.
 4. A formula works with any dimensions that make sense for it, whatever other calls pass to it.
