@@ -1,9 +1,12 @@
 # Notes
 
 ## Open questions
-- Should a sum over rows be rounded only once? It's added with the ordinary `+`, which rounds a
-  fraction that grows past 1,000 bits. So that moving a row can't change it, rows are added in the
-  order of their names. Renaming a row can therefore change such a sum's rounding error.
+- Is the smallest cell that's big enough the one to pick, if a column isn't smallest first? The
+  ticket takes the first such row, but then moving a row would change a number, against rule 8. So
+  `pick` takes the smallest, which is the first whenever each row is larger than the one above.
+- Which row should `pick` take if several tie, such as two gauges of one diameter? Rule 8 rules out
+  the top one, so it takes the one whose name comes first. Renaming a tied row can therefore change
+  what a second column gives. The other choice would be to refuse the tie.
 
 ## Rules that must always hold
 1. Changing the units that I write a value in, or ask for a result in, never changes the physical
@@ -21,6 +24,8 @@ printed. The one exception is an unused formula that can't be checked in full.
 8. Reordering a table's rows never changes a number.
 9. Each cell is what I'd get by writing it out as a named value.
 10. A column's cells share one dimension.
+11. What `pick` gives is always a cell of the column that I asked for.
+12. `pick` never picks a row that isn't big enough.
 
 ## Other rules
 - Only the first mistake is reported. Syntax comes first, then names, then the dimensions of
@@ -40,8 +45,12 @@ printed. The one exception is an unused formula that can't be checked in full.
   built-in name or unit can't be redefined.
 - A row may have any name. A table or a column can't have a built-in one, such as `pi` or `max`. A
   parameter or a column doesn't hide a table.
-- `table`, `end`, `from`, `sum`, `upstream` and `downstream` aren't reserved. A value or a formula
-  named `sum`, `upstream` or `downstream` replaces that function in the whole worksheet.
+- `table`, `end`, `from`, `sum`, `upstream`, `downstream` and `pick` aren't reserved. A value or a
+  formula named like one of the last four replaces that function in the whole worksheet.
+- `pick` depends on every cell of its columns, so none of those can be worked out from its result.
+- A `pick` that isn't given one or two columns of one table is reported ahead of undefined names.
+- For a negative need, `pick` forgives less than a trillionth of its size. For zero, it forgives
+  nothing.
 - `upstream` and `downstream` take just the name of a column of the same table.
 - A schedule's widths are counted in terminal columns, so a wide letter takes two.
 - Arithmetic is on exact fractions, and so is a root or a fractional power whose answer is one.
