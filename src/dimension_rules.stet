@@ -57,6 +57,15 @@ pub spec fn measure_of(operation: Operation, operands: [Measure]) -> Measure? {
   Measure { degree: try degree_of(operation, operands), exact: exact_of(operation, operands) }
 }
 
+// The operands stand for the need, the column that it's compared with and the column that's wanted.
+// Returns none for a mismatch.
+pub spec fn pick_measure(operands: [Measure]) -> Measure? {
+  require operands.size == 3
+
+  if operands[0].degree != operands[1].degree { return none }
+  Measure { degree: operands[2].degree, exact: none }
+}
+
 // The worksheet, and the base that's being followed through it.
 pub data View { sheet: Sheet, base: Text }
 
@@ -89,6 +98,7 @@ spec fn step_measure(
     :literal(literal) => literal_measure(literal, view.base)
     :parameter(index) => arguments.get(index) else fail :malformed
     :apply(operation) => measure_of(operation, operands) else fail :mismatch([step.at])
+    :pick(_, _) => pick_measure(operands) else fail :mismatch([step.at])
     :call(name, _) => {
       definition = view.sheet.definitions.get(name) else fail :malformed
       if depth <= 0 { fail :too_deep }

@@ -6,6 +6,7 @@ import ./numbers { Digits }
 import ./problem { Call, Problem, Span }
 import ./ratio { Ratio }
 import ./sheet { Request, Schedule, Sheet, Step, Target, cell_name }
+import ./stock { Cell }
 import ./value_rules { call_has_value, has_value, steps_give }
 
 // The calculation of one definition or request.
@@ -49,6 +50,8 @@ fn Calculation.follow(edit self, body: [Step], arguments: [Ratio]) -> Ratio {
       :apply(operation) => operation.calculate(operands) catch fault {
         fail Problem(step.at, fault.message)
       }
+      :pick(compared, wanted) => @pick(operands[0], compared, wanted)
+        else fail shortfall(step.at, compared, operands[0], operands[1])
     }
 
     proof value_rules.next_step_gives(worksheet, body, done, arguments, stack, operands, value)
@@ -75,6 +78,21 @@ fn Calculation.call(edit self, name: Str, at: Span, arguments: [Ratio]) -> Ratio
 
   @finished_calls[key] = result
   result
+}
+
+// Returns none if no row is big enough.
+fn Calculation.pick(self, need: Ratio, compared: Text, wanted: Text) -> Ratio? {
+  cells = @sheet.columns[compared].map(name => Cell { name, size: @values[name] })
+  row = try stock.choose(need, cells)
+  @values[@sheet.columns[wanted][row]]
+}
+
+// It takes this many digits to show a shortfall of a trillionth.
+fn shortfall(at: Span, column: Str, need: Ratio, largest: Ratio) -> Problem {
+  Problem(at, "no cell of `{column}` is big enough", [
+    "need:    {numbers.format(need, 15)}, in SI units",
+    "largest: {numbers.format(largest, 15)}",
+  ])
 }
 
 fn call_text(name: Str, parameters: [Text], arguments: [Ratio]) -> Text {

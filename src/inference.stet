@@ -165,3 +165,17 @@ pub fn infer(edit unknowns: Unknowns, operation: Operation, at: Span, operands: 
     constant: result_constant(operation, operands),
   }
 }
+
+// Fails with a problem at `at` unless the need suits the column that it's compared with.
+pub fn infer_pick(edit unknowns: Unknowns, at: Span, operands: [Fact]) -> Fact {
+  require operands.size == 3
+
+  require_same(
+    edit unknowns,
+    at,
+    "the need and the first column of `pick` must have the same dimension",
+    ("need", operands[0].dimension),
+    ("column", operands[1].dimension),
+  )
+  Fact { dimension: operands[2].dimension, constant: :inexact }
+}

@@ -8,7 +8,7 @@ import ./sheet { Definition, Sheet, Step, column_name, match_arguments }
 const max_call_depth = 1000
 
 // Says what's wrong with a name that has no definition.
-fn why_undefined(sheet: Sheet, name: Str) -> Text {
+pub fn why_undefined(sheet: Sheet, name: Str) -> Text {
   if name == "sum" and not sheet.tables.is_empty() {
     return "`sum` takes one whole column, as in `sum(TABLE.COLUMN)`"
   }
@@ -28,7 +28,8 @@ fn why_undefined(sheet: Sheet, name: Str) -> Text {
     missing = if found.rows.has(second) { "column `{column}`" } else { "row `{second}`" }
     "table `{first}` has no {missing}"
   } else if sheet.columns.has(column_name(first, second)) {
-    "`{name}` is a whole column, which only the built-in `sum`, `min` and `max` take. {advice}"
+    takers = "the built-in `sum`, `min` and `max` take, and `pick` after its need"
+    "`{name}` is a whole column, which only {takers}. {advice}"
   } else {
     "table `{first}` has no column `{second}`"
   }

@@ -5,6 +5,7 @@ fn postfix(body: [Step]) -> Text {
       :parameter(index) => "#{index}"
       :call(name, count) => "{name}/{count}"
       :apply(operation) => Text(operation.name)
+      :pick(compared, wanted) => "pick({compared}, {wanted})"
     })
     .join(" ")
 }

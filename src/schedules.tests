@@ -5,7 +5,7 @@ import ./parser
 import ./summary
 
 // Returns the results, or else the report.
-fn outcome(source: Str) -> Text {
+pub fn outcome(source: Str) -> Text {
   {
     evaluator.evaluate(checker.check(parser.parse(source)), 6).trim_end()
   } catch e {
@@ -13,9 +13,9 @@ fn outcome(source: Str) -> Text {
   }
 }
 
-fn headline(source: Str) -> Text { outcome(source).cut('\n').0 }
+pub fn headline(source: Str) -> Text { outcome(source).cut('\n').0 }
 
-fn listing(source: Str) -> Text {
+pub fn listing(source: Str) -> Text {
   summary.list_dimensions(checker.check(parser.parse(source))).trim_end()
 }
 

@@ -13,6 +13,9 @@ pub type Action =
   | parameter(index: Size)
   | call(name: Text, argument_count: Size)  // A named value is a call with no arguments.
   | apply(Operation)
+  // Its operands are the need and then the largest cell of each of these two columns, which may be
+  // the same one. Those give it the columns' dimensions, and make it depend on all their cells.
+  | pick(compared: Text, wanted: Text)
 
 // An expression is a list of steps in postfix order. Each takes its operands from the top of a
 // stack and leaves its result there, so even a very long sum needs no recursion.
@@ -23,6 +26,7 @@ pub fn Step.operand_count(self) -> Size {
     :literal(_) | :parameter(_) => 0
     :call(_, argument_count) => argument_count
     :apply(operation) => operation.operand_count
+    :pick(_, _) => 3
   }
 }
 

@@ -1,6 +1,7 @@
 // Writes out what a worksheet says about whole columns as named values: one for each cell, and one
 // for each total. So the checker and the evaluator treat them as if they'd been written by hand.
 import ./feeds { Direction }
+import ./names { why_undefined }
 import ./operations { Operation }
 import ./problem { Problem, Span }
 import ./sheet { Definition, Sheet, Step, cell_name, column_name }
@@ -36,9 +37,13 @@ fn combined(operation: Operation, names: [Text], at: Span) -> List<Step> {
 }
 
 // Returns the name of a value such as `sum(ducts.flow)`, which all its uses share.
-fn column_total(edit sheet: Sheet, function: Str, column: Str, at: Span) -> Text? {
-  operation = try covering(function)
-  if not sheet.columns.has(column) { return none }
+fn column_total(
+  edit sheet: Sheet,
+  function: Str,
+  operation: Operation,
+  column: Str,
+  at: Span,
+) -> Text {
   name = total_name(function, column)
   if not sheet.definitions.has(name) {
     body = combined(operation, sheet.columns[column], at)
@@ -76,8 +81,38 @@ fn row_total(edit sheet: Sheet, function: Str, place: Place, column: Str, at: Sp
 // Returns none unless `function(operand)` is a total. The worksheet's own definitions win.
 fn total(edit sheet: Sheet, function: Str, operand: Str, place: Place?, at: Span) -> Text? {
   if sheet.definitions.has(function) { return none }
-  column_total(edit sheet, function, operand, at)
-    else row_total(edit sheet, function, try place, operand, at)
+  if covering(function) is some(operation) and sheet.columns.has(operand) {
+    return column_total(edit sheet, function, operation, operand, at)
+  }
+
+  row_total(edit sheet, function, try place, operand, at)
+}
+
+const pick_usage =
+  "`pick` takes a need and then one or two whole columns, as in `pick(NEED, TABLE.COLUMN)`"
+
+// Returns the column that an argument of the `pick` at `at` names.
+fn picked_column(sheet: Sheet, argument: Step, at: Span) -> Text {
+  :call(name, 0) = argument.action else fail Problem(at, pick_usage)
+  if name.count(".") != 1 { fail Problem(at, pick_usage) }
+  if not sheet.columns.has(name) { fail Problem(argument.at, why_undefined(sheet, name)) }
+  name
+}
+
+// Returns the steps of a `pick` that follow its need. `arguments` should have one for each column.
+fn pick_steps(edit sheet: Sheet, arguments: [Step], at: Span) -> List<Step> {
+  if arguments.size is not 1 | 2 { fail Problem(at, pick_usage) }
+  columns = arguments.map(argument => picked_column(sheet, argument, at))
+  (compared, wanted) = (columns[0], columns[columns.size - 1])
+  if compared.cut('.').0 != wanted.cut('.').0 {
+    fail Problem(at, "`pick` needs two columns of one table, but has `{compared}` and `{wanted}`")
+  }
+
+  [
+    use_of(column_total(edit sheet, "pick", :max, compared, at), at),
+    use_of(column_total(edit sheet, "pick", :max, wanted, at), at),
+    Step { action: :pick(compared, wanted), at },
+  ]
 }
 
 // `place` is none outside a calculated column. A name that this can't resolve is left as it is, for
@@ -93,6 +128,12 @@ fn resolved(edit sheet: Sheet, body: [Step], place: Place?) -> List<Step> {
         and body[i - 1].action is :call(operand, 0)
         and total(edit sheet, function, operand, place, step.at) is some(name) {
       steps[steps.size - 1] = use_of(name, step.at)
+    } else if step.action is :call("pick", count)
+        and count > 0
+        and not sheet.definitions.has("pick") {
+      after_need = body[..i].last_items(count - 1)
+      steps.truncate(steps.size - after_need.size)
+      steps.append(pick_steps(edit sheet, after_need, step.at))
     } else {
       steps.push(step)
     }

@@ -5,6 +5,7 @@ part proofs/value_rules
 import ./operations { Operation }
 import ./ratio { Ratio }
 import ./sheet { Sheet, Step }
+import ./stock { Cell }
 
 spec type Stop =
   | no_answer  // A calculation has none, or a name, a parameter or an operand is missing.
@@ -33,7 +34,29 @@ spec fn step_value(
       if depth <= 0 { fail :too_deep }
       body_value(sheet, depth - 1, definition.body, operands)
     }
+    :pick(compared, wanted) => {
+      if depth <= 0 { fail :too_deep }
+      sizes = sheet.columns.get(compared) else fail :no_answer
+      row = stock.best_row(operands[0], column_cells(sheet, depth - 1, sizes)) else fail :no_answer
+      cell = sheet.columns.get(wanted)?.get(row) else fail :no_answer
+      cell_value(sheet, depth - 1, cell)
+    }
   }
+}
+
+spec fn cell_value(sheet: Sheet, depth: Int, name: Text) -> Ratio fails Stop {
+  decreases (max(depth, 0), 3, 0)
+
+  definition = sheet.definitions.get(name) else fail :no_answer
+  body_value(sheet, depth, definition.body, [])
+}
+
+spec fn column_cells(sheet: Sheet, depth: Int, names: [Text]) -> [Cell] fails Stop {
+  decreases (max(depth, 0), 4, names.size)
+
+  name = names.last() else return []
+  above = column_cells(sheet, depth, names[..names.size - 1])
+  above + [Cell { name, size: cell_value(sheet, depth, name) }]
 }
 
 spec fn stack_after(sheet: Sheet, depth: Int, steps: [Step], arguments: [Ratio]) -> [Ratio]

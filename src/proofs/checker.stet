@@ -173,6 +173,9 @@ proof fn steps_are_right(
     :apply(operation) => every base: Text {
       dimension_rules.measure_of(operation, measures(operands, base)) == fact.measure(base)
     }
+    :pick(_, _) => every base: Text {
+      dimension_rules.pick_measure(measures(operands, base)) == fact.measure(base)
+    }
   }
 
   claim is_right_step(sheet, step, operands, arguments, fact)

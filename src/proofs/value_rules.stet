@@ -1,6 +1,20 @@
 // The rules one step at a time, as the evaluator's proof needs them.
 part of value_rules
 
+pub spec fn step_gives(
+  sheet: Sheet,
+  step: Step,
+  operands: [Ratio],
+  arguments: [Ratio],
+  value: Ratio,
+) -> Bool {
+  opaque
+  every depth: Int {
+    step_value(sheet, depth, step, operands, arguments) fails :too_deep
+      or step_value(sheet, depth, step, operands, arguments) returns found and found == value
+  }
+}
+
 pub spec fn steps_give(sheet: Sheet, steps: [Step], arguments: [Ratio], stack: [Ratio]) -> Bool {
   opaque
   every depth: Int {
@@ -29,6 +43,7 @@ pub proof fn next_step_gives(
     :parameter(index) => arguments.get(index) == value
     :apply(operation) => answer(operation, operands) == value
     :call(name, _) => call_has_value(sheet, name, operands, value)
+    :pick(_, _) => step_gives(sheet, body[done], operands, arguments, value)
   }
 
   claim steps_give(sheet, body[..done + 1], arguments, rest + [value])
