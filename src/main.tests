@@ -278,3 +278,22 @@ test "a cell that depends on itself stops the run" with scenarios {
     expect ended.exit_code == 1 and ended.stdout == "" and ended.stderr.contains("itself")
   })
 }
+
+const stock: [u8] = embed "../examples/stock.air"
+
+test "the stock example" with scenarios {
+  with_tool(() => {
+    write_file("s.air", stock)
+    expect run_command("s.air") == CommandResult {
+      stdout: """
+        ducts  need [mm]  d [mm]  steel [kg]
+        main     304.616     315        57.6
+        east     233.653     250     19.5072
+        lab      155.036     200        23.4
+        west     195.441     200        19.5
+        sum(ducts.steel) = 120.007 [kg]
+
+        """,
+    }
+  })
+}

@@ -123,3 +123,109 @@ test "a pick depends on every cell of both its columns" {
   expect headline("v = {use}\ntable t: x, y\na: 1, 1\nb: 2, 2 [m]\nend")
     == "w:4:7: error: the cells of `t.y` need the same dimension"
 }
+
+test "a need in any unit gets the first size that's big enough" {
+  expect outcome("""
+    show pick(10 [in], stock.d) in [mm]
+    show pick(25 [cm], stock.d) in [mm]
+    show pick(250.000001 [mm], stock.d) in [mm]
+    show pick(0 [m], stock.d) in [mm]
+    show pick(-1 [ft], stock.d) in [mm]
+    show pick(0.315 [m], stock.d) in [mm]
+    show pick(sqrt(2)^2 * 100 [mm], stock.d) in [mm]
+    show pick(315.0000000001 [mm], stock.d) in [mm]
+    show pick(10 [in], stock.d, stock.weight)
+    {stock}
+    """)
+    == """
+      pick(10 [in], stock.d) = 315 [mm]
+      pick(25 [cm], stock.d) = 250 [mm]
+      pick(250.000001 [mm], stock.d) = 315 [mm]
+      pick(0 [m], stock.d) = 200 [mm]
+      pick(-1 [ft], stock.d) = 200 [mm]
+      pick(0.315 [m], stock.d) = 315 [mm]
+      pick(sqrt(2)^2 * 100 [mm], stock.d) = 200 [mm]
+      pick(315.0000000001 [mm], stock.d) = 315 [mm]
+      pick(10 [in], stock.d, stock.weight) = 4.8 [kg/m]
+      """
+}
+
+test "a formula may pick by a calculated column" {
+  expect outcome("""
+    table boxes: inlet, limit
+      small: 6 [in], 1000 [fpm]
+      medium: 200 [mm], 6 [m/s]
+      large: 10 [in], 1500 [fpm]
+    end
+    boxes.capacity = limit * pi * inlet^2 / 4
+    inlet_for(flow) = pick(flow, boxes.capacity, boxes.inlet)
+    show inlet_for(190 [cfm]) in [in]
+    show inlet_for(200 [cfm]) in [in], [mm]
+    show pick(200 [L/s], boxes.capacity) in [cfm]
+    """)
+    == """
+      inlet_for(190 [cfm]) = 6 [in]
+      inlet_for(200 [cfm]) = 7.87402 [in] = 200 [mm]
+      pick(200 [L/s], boxes.capacity) = 818.123 [cfm]
+      """
+}
+
+test "--check lists a pick's dimensions, and picks nothing" {
+  expect listing("""
+    {stock}weight_for(need) = pick(need, stock.d, stock.weight)
+    show pick(2 [m], stock.d)
+    """)
+    == """
+      stock.d: length
+      stock.weight: mass/length
+      weight_for(need: length): mass/length
+      show pick(2 [m], stock.d): length
+      """
+}
+
+test "a need that's too large stops the run, even if it isn't shown" {
+  expect headline("""
+    {stock}table ducts: need
+      branch: 9 [in]
+      riser: 315.001 [mm]
+    end
+    ducts.d = pick(need, stock.d)
+    show ducts.branch.d
+    """)
+    .starts_with("w:10:11: error: no cell of `stock.d` is big enough")
+}
+
+test "each call's need is checked" {
+  expect headline("""
+    {stock}size(need) = pick(need, stock.d)
+    show size(9 [in])
+    show size(400 [cfm] / 1000 [fpm])
+    """)
+    .starts_with("w:6:14: error: the need and the first column")
+}
+
+test "columns of two tables are refused, even if their rows are named alike" {
+  expect headline("""
+    {stock}table lagging: thickness
+      s200: 25 [mm]
+      s250: 40 [mm]
+      s315: 50 [mm]
+    end
+    show pick(9 [in], stock.d, lagging.thickness)
+    """)
+    .starts_with("w:11:6: error: `pick` needs two columns of one table")
+}
+
+test "a worksheet's own `pick` can fill a column of that name" {
+  expect outcome("""
+    {stock}pick(a, b) = (a + b) / 2
+    stock.pick = pick(d, max(stock.d))
+    show stock: pick in [mm]
+    """)
+    == """
+      stock  pick [mm]
+      s200       257.5
+      s250       282.5
+      s315         315
+      """
+}
