@@ -1,4 +1,5 @@
 // Whole worksheets that pick from a table.
+import random
 import ./schedules { headline, listing, outcome }
 
 const stock = """
@@ -228,4 +229,40 @@ test "a worksheet's own `pick` can fill a column of that name" {
       s250       282.5
       s315         315
       """
+}
+
+data Row { name: Text, inches: Int, price: Int }
+
+fn in_any_unit(edit rng: random.Rng, inches: Int) -> Text {
+  ["{inches} [in]", "{inches} [ft] / 12", "{inches * 25_400} [um]"][rng.below(3)]
+}
+
+test "in any order and units, it's the first row big enough in the sorted catalogue" (seed: u64) {
+  var rng = random.new(seed)
+  var names = ["a", "a1", "a_1", "ab", "Z", "s90", "s100", "é"]
+  rng.shuffle(edit names)
+  rows = List.filled_by(1 + rng.below(names.size), i => Row {
+    name: names[i],
+    inches: rng.below(7) - 3,
+    price: i,
+  })
+
+  lines = rows.map(row => "{row.name}: {in_any_unit(edit rng, row.inches)}, {row.price}\n")
+  catalogue = rows.sorted_by(row => (row.inches, row.name[..]))
+  for need in -4..=4 {
+    found = outcome("""
+      d = pick(need, t.d)
+      price = pick(need, t.d, t.price)
+      need = {in_any_unit(edit rng, need)} * sqrt(2)^2 / 2
+      table t: d, price
+      {lines.join("")}end
+      show d in [in]
+      show price
+      """)
+    if catalogue.first_where(row => row.inches >= need) is some(first) {
+      expect found == "d = {first.inches} [in]\nprice = {first.price}"
+    } else {
+      expect found.starts_with("w:1:5: error: no cell of `t.d` is big enough")
+    }
+  }
 }

@@ -49,3 +49,14 @@ timeout 30 "$PROGRAM" mixed > out 2> err || code=$?
 [ "$code" = 1 ]
 [ ! -s out ]
 grep -q '^mixed:1002:.*need the same dimension' err
+
+# Each of 5,000 ducts picks from 1,000 sizes, which are listed largest first.
+awk 'BEGIN {
+  print "table stock: d, price"
+  for (i = 1000; i > 0; i--) print "s" i ": " 5 * i " [mm], " i
+  print "end\ntable ducts: need"
+  for (i = 1; i <= 5000; i++) print "r" i ": " i " [mm]"
+  print "end\nducts.price = pick(need, stock.d, stock.price)\nshow sum(ducts.price)"
+}' > picks
+timeout 30 "$PROGRAM" --digits 10 picks > out
+echo 'sum(ducts.price) = 2502500' | diff - out
