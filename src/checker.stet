@@ -172,7 +172,10 @@ fn Walk.take_step(edit self, step: Step, operands: [Fact], arguments: [Fact]) ->
       proof if is_known { operation_is_blamed(@sheet, step, operands, arguments) }
       fail e
     }
-    :pick(_, _) => inference.infer_pick(edit @unknowns, step.at, operands)
+    :pick(_, _) => inference.infer_pick(edit @unknowns, step.at, operands) catch e {
+      proof if is_known { pick_is_blamed(@sheet, step, operands, arguments) }
+      fail e
+    }
   }
 }
 

@@ -80,11 +80,31 @@ fn Calculation.call(edit self, name: Str, at: Span, arguments: [Ratio]) -> Ratio
   result
 }
 
+spec fn cell_has_value(sheet: Sheet, column: Text, row: Int, value: Ratio) -> Bool {
+  sheet.columns.get(column)?.get(row) is some(cell) and call_has_value(sheet, cell, [], value)
+}
+
 // Returns none if no row is big enough.
 fn Calculation.pick(self, need: Ratio, compared: Text, wanted: Text) -> Ratio? {
+  proved require @is_sound()
+  claim if result is some(value) {
+    value_rules.pick_gives(@sheet, need, compared, wanted, value)
+  }
+
+  // It's a cell of the wanted column, from a row that's big enough.
+  claim if result is some(value) {
+    any row: Int, size: Ratio {
+      cell_has_value(@sheet, wanted, row, value)
+        and cell_has_value(@sheet, compared, row, size)
+        and stock.is_big_enough(size.value(), need.value())
+    }
+  }
+
   cells = @sheet.columns[compared].map(name => Cell { name, size: @values[name] })
   row = try stock.choose(need, cells)
-  @values[@sheet.columns[wanted][row]]
+  value = @values[@sheet.columns[wanted][row]]
+  proof value_rules.best_row_gives(@sheet, need, compared, wanted, cells, value)
+  value
 }
 
 // It takes this many digits to show a shortfall of a trillionth.

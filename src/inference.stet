@@ -1,6 +1,6 @@
 // The dimension of an operation's result, given its operands'.
 import ./dimension { Dimension, describe, dimensionless }
-import ./dimension_rules { Measure, measure_of }
+import ./dimension_rules { Measure, measure_of, pick_measure }
 import ./fractions { whole }
 import ./operations { Operation }
 import ./problem { Problem, Span }
@@ -169,6 +169,21 @@ pub fn infer(edit unknowns: Unknowns, operation: Operation, at: Span, operands: 
 // Fails with a problem at `at` unless the need suits the column that it's compared with.
 pub fn infer_pick(edit unknowns: Unknowns, at: Span, operands: [Fact]) -> Fact {
   require operands.size == 3
+
+  spec is_known = (old unknowns).names.is_empty()
+  claim unknowns.names == (old unknowns).names
+  claim if succeeds { result.constant is :inexact }
+  claim if is_known and succeeds {
+    every base: Text {
+      pick_measure(measures(operands, base)) == result.measure(base)
+    }
+  }
+
+  claim if is_known and fails {
+    any base: Text { pick_measure(measures(operands, base)) is none }
+  }
+
+  claim if fails problem { problem.at == at and problem.calls.is_empty() }
 
   require_same(
     edit unknowns,

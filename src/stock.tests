@@ -1,5 +1,3 @@
-const trillion = 1_000_000_000_000
-
 fn chosen(need: Int, rows: [(Str, Int)]) -> Text? {
   sizes = rows.map(row => Ratio(row.1))
   cells = List.filled_by(rows.size, i => Cell { name: rows[i].0, size: sizes[i] })
@@ -20,10 +18,11 @@ test "the smallest cell that's big enough is chosen, and a tie goes by name, in 
 fn meets(size: Int, need: Int) -> Bool { chosen(need, [("a", size)]) is not none }
 
 test "a cell may fall short by less than a trillionth of the need, whatever its sign" {
-  expect meets(trillion, trillion + 1)
-  expect not meets(trillion - 1, trillion)
-  expect meets(-trillion - 2, -trillion - 1)
-  expect not meets(-trillion - 1, -trillion)
+  limit = 1_000_000_000_000
+  expect meets(limit, limit + 1)
+  expect not meets(limit - 1, limit)
+  expect meets(-limit - 2, -limit - 1)
+  expect not meets(-limit - 1, -limit)
   expect meets(0, 0)
   expect not meets(-1, 0)
 }

@@ -36,12 +36,19 @@ spec fn step_value(
     }
     :pick(compared, wanted) => {
       if depth <= 0 { fail :too_deep }
-      sizes = sheet.columns.get(compared) else fail :no_answer
-      row = stock.best_row(operands[0], column_cells(sheet, depth - 1, sizes)) else fail :no_answer
-      cell = sheet.columns.get(wanted)?.get(row) else fail :no_answer
-      cell_value(sheet, depth - 1, cell)
+      pick_value(sheet, depth - 1, operands[0], compared, wanted)
     }
   }
+}
+
+spec fn pick_value(sheet: Sheet, depth: Int, need: Ratio, compared: Text, wanted: Text) -> Ratio
+    fails Stop {
+  decreases (max(depth, 0), 5, 0)
+
+  names = sheet.columns.get(compared) else fail :no_answer
+  row = stock.best_row(need, column_cells(sheet, depth, names)) else fail :no_answer
+  cell = sheet.columns.get(wanted)?.get(row) else fail :no_answer
+  cell_value(sheet, depth, cell)
 }
 
 spec fn cell_value(sheet: Sheet, depth: Int, name: Text) -> Ratio fails Stop {

@@ -220,6 +220,15 @@ proof fn operation_is_blamed(sheet: Sheet, step: Step, operands: [Fact], argumen
   claim is_blamed_step(sheet, step, operands, arguments, [step.at])
 }
 
+proof fn pick_is_blamed(sheet: Sheet, step: Step, operands: [Fact], arguments: [Fact]) {
+  require step.action is :pick(_, _), operands.size == 3
+  require any base: Text {
+    dimension_rules.pick_measure(measures(operands, base)) is none
+  }
+
+  claim is_blamed_step(sheet, step, operands, arguments, [step.at])
+}
+
 proof fn call_is_blamed(
   sheet: Sheet,
   step: Step,
