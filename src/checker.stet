@@ -168,14 +168,8 @@ fn Walk.take_step(edit self, step: Step, operands: [Fact], arguments: [Fact]) ->
 
       fail e.inside(Call { at: step.at, text: @call_text(name, operands) })
     }
-    :apply(operation) => inference.infer(edit @unknowns, operation, step.at, operands) catch e {
-      proof if is_known { operation_is_blamed(@sheet, step, operands, arguments) }
-      fail e
-    }
-    :pick(_, _) => inference.infer_pick(edit @unknowns, step.at, operands) catch e {
-      proof if is_known { pick_is_blamed(@sheet, step, operands, arguments) }
-      fail e
-    }
+    :apply(operation) => inference.infer(edit @unknowns, operation, step.at, operands)
+    :pick(_, _) => inference.infer_pick(edit @unknowns, step.at, operands)
   }
 }
 

@@ -211,24 +211,6 @@ spec fn is_blamed_step(
   }
 }
 
-proof fn operation_is_blamed(sheet: Sheet, step: Step, operands: [Fact], arguments: [Fact]) {
-  require operands.size == step.operand_count()
-  require step.action is :apply(operation) and any base: Text {
-    dimension_rules.measure_of(operation, measures(operands, base)) is none
-  }
-
-  claim is_blamed_step(sheet, step, operands, arguments, [step.at])
-}
-
-proof fn pick_is_blamed(sheet: Sheet, step: Step, operands: [Fact], arguments: [Fact]) {
-  require step.action is :pick(_, _), operands.size == 3
-  require any base: Text {
-    dimension_rules.pick_measure(measures(operands, base)) is none
-  }
-
-  claim is_blamed_step(sheet, step, operands, arguments, [step.at])
-}
-
 proof fn call_is_blamed(
   sheet: Sheet,
   step: Step,
