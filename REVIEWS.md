@@ -50,3 +50,41 @@ Each of these could be what you want, but could also mislead someone. None gives
 Two gaps that you've already settled are as README.md says. Rounding error can become a whole step,
 so `round_up(sqrt(2)^2 * 1 [in] - 2 [in], 1 [in])` gives 1 in. And `f(n) = (1 [m])^n + 1 [s]` passes
 while nothing calls it.
+
+## 2027-01-06, at 4a44eec
+
+**No bug was found.** This review looked where the one above didn't.
+
+### What was tried
+- 10,000 generated units, with nested parentheses, counts, fractional powers and `unit` lines,
+  against a separate model with 80 digits. Each agreed to 15 digits. Results that were printed in SI
+  could be pasted back as the same quantity.
+- 20,000 roots, powers, logarithms and `exp`s against that model, with huge and tiny numbers and
+  ones very near 1. Each agreed to 15 digits.
+- 8,000 sets of nested formulas, with Greek names, tabs, and comments inside statements, against a
+  model of dimensions. All 1,277 mismatches at real calls gave the right operator, both dimensions,
+  and every call. In the 6,482 that passed, what `--check` listed agreed with every real call. The
+  rest were refused for an unused formula.
+- By hand: odd numerals and symbols, the ends of the range, names that hide one another, a `pick`
+  inside a `pick`, bad and repeated options, odd file names, and closed input and output.
+- Size. Circles and mismatches in 50,000 rows, 5,000 tables, 50,000 `show` lines, a 100,000-digit
+  number, formulas iterated 16,384 times, and both sides of the limits on nesting and calls. None
+  took over 4 s.
+
+### For the owner to decide
+1. **A unit after a division goes below the line, with no warning unless the top is a bare number.**
+   `20/2 [g/kg]` is refused as unclear. But `show (12 + 8)/2 [g/kg] in [g/kg]` prints
+   `1e+07 [g/kg]`, where someone averaging two humidity ratios means 10. It's the reading that
+   `flow / 1000 [fpm]` needs, but `g/kg` has no dimension, so no mismatch gives the slip away.
+   Should it be refused too when the top is made of plain numbers?
+2. **A term that decays to almost nothing stops the whole run.** After a day at 40 air changes an
+   hour, `show 400 + 600 * exp(-40 [1/h] * 24 [h])` is 400. The program says "this number is too
+   large, or too close to zero", though it prints 400 for 17 hours. NOTES.md gives that range.
+3. **Rounding error can stop a worksheet that has an answer.** Here no pressure is left over, so the
+   speed is 0. The program says that a negative number has no square root. With 20 Pa in both
+   places, it prints `6.21491e-08 [m/s]`. README.md says that rounding error isn't flagged, but not
+   that it can stop a run.
+
+       speed(p) = sqrt(2 * p / (1.2 [kg/m^3]))
+       used = 1.2 [kg/m^3] * speed(10 [Pa])^2 / 2
+       show speed(10 [Pa] - used)
