@@ -46,6 +46,54 @@ test "a value that could be read in two ways is refused" {
     == "^: it's unclear whether this power is of the unit or the whole value"
 }
 
+// Something that can stand just before a `/`.
+type Factor =
+  | number
+  | quantity
+  | name
+  | call(Factor)
+  | negated(Factor)
+  | grouped(Factor)
+  | sum(Factor, Factor)
+  | product(Factor, Factor)
+  | power(Factor, Factor)
+
+fn Factor.written(self) -> Text {
+  match self {
+    :number => "1.5e3"
+    :quantity => "(2 [g/kg])"
+    :name => "x"
+    :call(inner) => "sqrt({inner.written()})"
+    :negated(inner) => "-{inner.written()}"
+    :grouped(inner) => "({inner.written()})"
+    :sum(a, b) => "({a.written()} + {b.written()})"
+    :product(a, b) => "({a.written()} * {b.written()})"
+    :power(a, b) => "{a.written()}^{b.written()}"
+  }
+}
+
+fn Factor.is_plain(self) -> Bool {
+  match self {
+    :number => true
+    :quantity | :name | :call(_) => false
+    :negated(inner) | :grouped(inner) => inner.is_plain()
+    :sum(a, b) | :product(a, b) | :power(a, b) => a.is_plain() and b.is_plain()
+  }
+}
+
+test "a unit goes below the line just if the factor above has a name or a unit" (factor: Factor) {
+  top = each("", "y * ", "y / ", "1 [m] + ", "3 * ") + factor.written()
+  divisor = each("2 [g/kg]", "-4 [in]")
+  if factor.is_plain() {
+    before = "a = {top}"
+    expect parse("{before}/{divisor}") fails Problem { at, message, .. }
+      and at.start == before.size
+      and message == "it's unclear whether the unit is above or below this `/`"
+  } else {
+    expect steps_of("{top}/{divisor}") == steps_of("{top}/({divisor})")
+  }
+}
+
 test "a unit after a power of ten isn't taken into the exponent" {
   expect complaint("humidity = 2 * 10^1 [g/kg]")
     == "^: it's unclear whether the unit belongs to this exponent or the whole value"
