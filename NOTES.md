@@ -39,8 +39,7 @@ printed. The one exception is an unused formula that can't be checked in full.
 - Every named value and every cell is calculated, whether or not it's shown. If one has no answer,
   no result is printed.
 - Zero needs its unit, as in `max(x, 0 [Pa])`.
-- `3/4 [in]`, `10^3 [g/kg]`, `2 [m]^2` and `[m^1/2]` could each be read in two ways, so they're
-  refused.
+- `10^3 [g/kg]`, `2 [m]^2` and `[m^1/2]` could each be read in two ways, so they're refused.
 - A parameter hides a value or a formula of the same name. Nothing may be defined twice, and a
   built-in name or unit can't be redefined.
 - A row may have any name. A table or a column can't have a built-in one, such as `pi` or `max`. A

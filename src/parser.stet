@@ -140,31 +140,31 @@ fn Parser.read_sum(edit self) {
 }
 
 fn Parser.read_product(edit self) {
-  var is_after_number = @read_factor()
+  var factor_start = @input.position
+  @read_factor()
   loop {
-    if is_after_number and @input.has_quantity_after("/") {
+    if @input.has_quantity_after("/") and not @input.has_name_or_unit_since(factor_start) {
       fail Problem(@input.peek().at, "it's unclear whether the unit is above or below this `/`", [
         "Write `3/4 * 1 [in]` for three quarters of an inch, or `3/(4 [in])` to divide by 4 inches.",
       ])
     }
 
     (operation, at) = @eat_operator([:multiply, :divide]) else return
-    is_after_number = @read_factor()
+    factor_start = @input.position
+    @read_factor()
     @emit(operation, at)
   }
 }
 
-// Returns whether the factor was just a number, with or without a sign.
-fn Parser.read_factor(edit self) -> Bool {
+fn Parser.read_factor(edit self) {
   max_depth unit_table.max_nesting + 1
 
   if @eat_operator([:negate]) is some((operation, at)) {
-    is_number = @read_factor()
+    @read_factor()
     @emit(operation, at)
-    return is_number
+    return
   }
 
-  is_number = @input.peek().kind == :number and @input.ahead(1).text != "["
   @read_operand()
   if @input.has_quantity_after("^") {
     fail Problem(
@@ -174,10 +174,9 @@ fn Parser.read_factor(edit self) -> Bool {
     )
   }
 
-  (operation, at) = @eat_operator([:power]) else return is_number
-  _ = @read_factor()
+  (operation, at) = @eat_operator([:power]) else return
+  @read_factor()
   @emit(operation, at)
-  false
 }
 
 fn Parser.read_operand(edit self) {

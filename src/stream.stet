@@ -69,7 +69,11 @@ pub fn Stream.span_since(self, first: Size) -> Span {
   Span { start: @tokens[first].at.start, end: @tokens[@position - 1].at.end }
 }
 
-// Returns those tokens on one line, without comments.
+pub fn Stream.has_name_or_unit_since(self, first: Size) -> Bool {
+  @tokens[first..@position].any(token => token.kind == :name or token.text == "[")
+}
+
+// Returns the tokens since `first` on one line, without comments.
 pub fn Stream.text_since(self, first: Size) -> Text {
   var text = ""
   for i in first..@position {
