@@ -346,3 +346,22 @@ test "a division is accepted if it's clear, or has a name or a unit on top" with
     }
   })
 }
+
+test "a CR alone ends a line, and a comment" with scenarios {
+  with_tool(() => {
+    expect run_sheet("# my sheet\rshow 1 [m] + 1 [s]\r") == CommandResult {
+      exit_code: 1,
+      stderr: """
+        s.air:2:12: error: `+` needs two values of the same dimension
+          2 | show 1 [m] + 1 [s]
+            |            ^
+          left:  length
+          right: time
+
+        """,
+    }
+
+    expect refusal("# my sheet\ra = 1 [m] # a length\r\n\rb = 2 [s]\nshow a + b\r")
+      .starts_with("s.air:5:8:")
+  })
+}
