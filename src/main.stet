@@ -6,11 +6,16 @@ import ./evaluator
 import ./numbers { Digits }
 import ./operations
 import ./parser
+import ./problem { Problem }
 import ./summary
 
 // Nothing is calculated, and no result is printed, unless the whole worksheet passed the check.
 claim before operations.Operation.calculate(_, _) { checker.check returned _ }
 claim before io.write_stdout(_) { checker.check returned _ }
+
+// The parser and the reports know only LF, so no other kind of line end gets that far.
+claim before parser.parse(source) { not source.bytes.has('\r') }
+claim before Problem.report(_, _, source) { not source.bytes.has('\r') }
 
 // Checks the dimensions in a worksheet, and then prints its results.
 data Options {

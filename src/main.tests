@@ -365,3 +365,46 @@ test "a CR alone ends a line, and a comment" with scenarios {
       .starts_with("s.air:5:8:")
   })
 }
+
+table LineEnd | text: Str {
+  lf          | "\n"
+  cr          | "\r"
+  cr_lf       | "\r\n"
+}
+
+// Each has one or more lines, with a `|` between them.
+table Passage | lines: Str {
+  blank       | ""
+  comment     | "# show 0"
+  result      | "show 1 [ft] in [mm] # a foot"
+  continued   | "show (1 + # goes on||  2)"
+  schedule    | "table t: x # one column|  a: 1|  b from a: 2|end|show t: x"
+  mismatch    | "f(x) = x + 1 [m]|show f(1 [s])"
+  no_answer   | "show (1|  / 0) # none"
+  unfinished  | "show 1 +"
+  unclosed    | "show (1"
+  stray       | "show 2 × 3"
+}
+
+type Passages = List<Passage> where it.size <= 5
+
+// The lines take these ends in turn.
+type LineEnds = List<LineEnd> where 1 <= it.size <= 5
+
+test "the kind of line ends changes no result and no report" (passages: Passages, ends: LineEnds)
+    with scenarios {
+  var plain = "", mixed = ""
+  for i, line in passages.map(passage => passage.lines).join("|").split('|').list() {
+    // After a CR, an LF with nothing before it wouldn't be a line of its own.
+    end = ends[i % ends.size]
+    if line.is_empty() and end is :lf and mixed.ends_with("\r") { mixed.add(" ") }
+    mixed.add(line + end.text)
+    plain.add(line + "\n")
+  }
+
+  with_tool(() => {
+    for options in ["", "--check"] {
+      expect run_sheet(mixed, options) == run_sheet(plain, options)
+    }
+  })
+}
