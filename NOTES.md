@@ -26,6 +26,7 @@ printed. The one exception is an unused formula that can't be checked in full.
 10. A column's cells share one dimension.
 11. What `pick` gives is always a cell of the column that I asked for.
 12. `pick` never picks a row that isn't big enough.
+13. The kind of line ends in my worksheet never changes a result or a report.
 
 ## Other rules
 - Only the first mistake is reported. Syntax comes first, then names, then the dimensions of
@@ -66,4 +67,3 @@ printed. The one exception is an unused formula that can't be checked in full.
   less than a trillionth of itself. The step has to be above zero.
 - Expressions may nest 200 deep, and formulas may call one another 1,000 deep, so that a deeper one
   gets a message and not a stack overflow.
-- Lines end with LF or CR LF. A CR alone counts as a space, and doesn't end a comment.

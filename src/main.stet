@@ -8,6 +8,7 @@ import ./operations
 import ./parser
 import ./problem { Problem }
 import ./summary
+import ./tokens
 
 // Nothing is calculated, and no result is printed, unless the whole worksheet passed the check.
 claim before operations.Operation.calculate(_, _) { checker.check returned _ }
@@ -44,7 +45,7 @@ fn main() -> u8 {
   }
 
   text = bytes.utf8() else return io.report(2, "airflow: {options.file} isn't UTF-8 text")
-  source = text.trim_prefix("\u{feff}")
+  source = tokens.with_lf_ends(text.trim_prefix("\u{feff}"))
   output = results(source, options) catch problem {
     io.print_error(problem.report(options.file.text(), source))
     return 1

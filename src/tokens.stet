@@ -8,8 +8,11 @@ pub type Kind = number | name | symbol | line_end
 pub data Token { kind: Kind, text: Text, at: Span }
 
 const digits = ascii_set("0123456789")
-const blanks = ascii_set(" \t\r")
+const blanks = ascii_set(" \t")
 const symbols = ascii_set("+-*/^()[],=.:")
+
+// A line may end with LF, CR LF or a CR alone. `split` takes the text that this returns.
+pub fn with_lf_ends(text: Str) -> Text { text.replace("\r\n", "\n").replace("\r", "\n") }
 
 fn starts_name(c: Char) -> Bool { c == '_' or unicode.is_letter(c) }
 

@@ -1,5 +1,7 @@
 fn pieces(source: Str) -> Text {
-  split(source).map(token => if token.kind == :line_end { ";" } else { token.text }).join(" ")
+  split(with_lf_ends(source))
+    .map(token => if token.kind == :line_end { ";" } else { token.text })
+    .join(" ")
 }
 
 test "numbers, names and symbols" {
