@@ -117,6 +117,11 @@ pub fn Unit.from_si(self, value: Ratio) -> Ratio? {
     }
   }
 
+  // It's never rounded, however long it is, since printing it would then round it a second time.
+  claim if result is some(count) {
+    @worth() is some(worth) and count.value().times(worth.value()) == value.value()
+  }
+
   size = try @worth()
   quotient = try value.divided_by(size)
   prove every count: Ratio {
