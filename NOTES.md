@@ -27,6 +27,8 @@ printed. The one exception is an unused formula that can't be checked in full.
 11. What `pick` gives is always a cell of the column that I asked for.
 12. `pick` never picks a row that isn't big enough.
 13. The kind of line ends in my worksheet never changes a result or a report.
+14. A printed number is the calculated one, rounded to the nearest, with a half going away from
+    zero.
 
 ## Other rules
 - Only the first mistake is reported. Syntax comes first, then names, then the dimensions of

@@ -1,7 +1,6 @@
 // How a worksheet's numbers are read, kept and printed. A number stays an exact fraction until it
 // gets very long, and is then rounded as a float would be.
 import big { Integer }
-import printf
 import ./fractions { Fraction }
 import ./ratio { Ratio }
 
@@ -34,9 +33,6 @@ pub fn kept(take number: Ratio) -> Ratio? {
   if is_kept_exactly(number) { number } else { rounded(number) }
 }
 
-// Takes a number that `kept` returned.
-fn float_of(number: Ratio) -> F64 { number.to_float() else panic("a kept number is in range") }
-
 // Returns the exact value of a numeral such as 1.5e-3, or none if it's outside a float's range.
 pub fn parse(numeral: Str) -> Ratio? {
   lowered = numeral.lower_ascii()
@@ -54,7 +50,44 @@ pub fn parse(numeral: Str) -> Ratio? {
   number.times(try Ratio(10).pow(shift - fraction.size))
 }
 
-// Writes a kept number with at most this many significant digits.
+// Returns 1 unless `count` is above zero.
+fn ten_to_the(count: Int) -> Integer { Integer.from_int(10).pow(max(count, 0)) }
+
+// Takes a number above zero. Moves its point `shift` places to the right, so that it has `digits`
+// digits before the point, and returns the nearest whole number and that shift. A half goes up.
+fn leading_digits(size: Ratio, digits: Digits) -> (Integer, Int) {
+  // A bit is worth about 0.3 digits, and the loop mends this guess.
+  bits = size.top.magnitude.bit_length() - size.bottom.magnitude.bit_length()
+  var shift = digits - 1 - (3 * bits).floor_div(10)
+  loop {
+    (top, bottom) = (size.top.mul(ten_to_the(shift)), size.bottom.mul(ten_to_the(-shift)))
+    least = bottom.mul(ten_to_the(digits - 1))
+    if top.compare(least) < 0 {
+      shift += 1
+    } else if top.compare(least.mul_int(10)) >= 0 {
+      shift -= 1
+    } else {
+      return (top.div_rounded(bottom, :half_up) else panic("a denominator isn't zero"), shift)
+    }
+  }
+}
+
+// Puts a point after this many of the figures, and drops the zeros that end the fraction.
+fn with_point(figures: Str, whole_count: Size) -> Text {
+  var text = "{figures[..whole_count]}.{figures[whole_count..]}"
+  while text.ends_with("0") { _ = text.pop() }
+  text.trim_suffix(".")
+}
+
+// Rounds a number to this many significant digits, with a half going away from zero, and lays it
+// out as printf's %g does.
 pub fn format(number: Ratio, digits: Digits) -> Text {
-  printf.format_double(float_of(number), 'g', digits)
+  if number.is_zero() { return "0" }
+  sign = if number.is_negative() { "-" } else { "" }
+  (count, shift) = leading_digits(number.abs(), digits)
+  figures = count.decimal()
+  exponent = figures.size - 1 - shift
+  if 0 <= exponent < digits { return sign + with_point(figures, exponent + 1) }
+  if -4 <= exponent < 0 { return sign + with_point("0".repeat(-exponent) + figures, 1) }
+  "{sign}{with_point(figures, 1)}e{if exponent < 0 { "-" } else { "+" }}{exponent.abs().zero_pad(2)}"
 }

@@ -131,7 +131,7 @@ pub fn Unit.from_si(self, value: Ratio) -> Ratio? {
     ratio.equal_just_if_worth_the_same(count, quotient)
   }
 
-  numbers.kept(quotient)
+  if numbers.kept(quotient) is none { none } else { quotient }
 }
 
 // Converting to SI and back gives the same number, unless it's so long that it's rounded.
