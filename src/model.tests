@@ -62,11 +62,15 @@ fn exponents_of(operation: Operation, x: Quantity, y: Quantity, trail: [Int]) ->
 
 fn exactly(number: F64) -> Ratio { Ratio.of_float(number) else fail Outcome.not_modeled }
 
-fn nearest(number: Ratio) -> Ratio { exactly(number.to_float() else fail Outcome.not_modeled) }
+fn nearest(number: Ratio) -> Ratio {
+  size = number.top.divide_to_float(number.bottom) else fail Outcome.not_modeled
+  if size.abs() < F64.smallest_normal() { Ratio(0) } else { exactly(size) }
+}
 
 // This is (1 + x/n)^n for n = 2^120, with 384 binary places.
 fn exponential(x: Ratio) -> Ratio {
-  if Ratio(1000).is_less_than(x.abs()) { fail Outcome.not_modeled }
+  if x.is_less_than(Ratio(-1000)) { return Ratio(0) }
+  if Ratio(1000).is_less_than(x) { fail Outcome.not_modeled }
   one = Integer.from_int(1).shl(384)
   var size = one.add(x.abs().times(Ratio.of_integer(one.shr(120))).floor().top)
   for _ in 0..120 { size = size.mul(size).shr(384) }

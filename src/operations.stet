@@ -287,6 +287,11 @@ pub fn Operation.calculate(self, operands: [Ratio]) -> Ratio {
     fails :division_by_zero
   }
 
+  // An exact result isn't refused for being small.
+  claim if @exact(operands) is some(number) and number.value().top.abs() < number.value().bottom {
+    succeeds
+  }
+
   number = @exact(operands) else @approximate(operands)
   numbers.kept(number) else fail Fault.out_of_range
 }

@@ -70,6 +70,57 @@ test "any operands give a number in range, or a fault" (operation: Operation, x:
   expect answer.to_float() is not none
 }
 
+// Returns none if it's refused as out of range.
+fn answer(operation: Operation, operands: [Ratio]) -> Ratio? {
+  operation.calculate(operands) catch :out_of_range { return none }
+}
+
+type Lead = Int where 100 <= it <= 999
+type Far = Int where 290 <= it <= 500
+
+// The range runs from 2.225e-308 to 1.798e308.
+test "a result is 0 just if it's too close to zero, and is refused just if it's too large" (
+  lead: Lead,
+  far: Far,
+) {
+  for place in [-far, -309, -308, -307, 307, 308, 309, far] {
+    (half, rest) = (place / 2, place - place / 2)
+    (head, sign) = (Ratio(lead, 100), Ratio(each(1, -1)))
+    factor = number("1e{half}").times(head)
+    logarithm = reals.ln(factor).plus(reals.ln(number("1e{rest}")))
+    answers = [
+      answer(:multiply, [factor.times(sign), number("1e{rest}")]),
+      answer(:divide, [factor.times(sign), number("1e{-rest}")]),
+      answer(:exp, [logarithm])?.times(sign),
+      answer(:power, [Ratio(1, 10), reals.log10(head).plus(Ratio(place)).negated()])?.times(sign),
+    ]
+    for found in answers {
+      if (place, lead) > (308, 179) {
+        expect found is none
+      } else if (place, lead) < (-308, 223) {
+        expect found == Ratio(0)
+      } else {
+        expect found?.to_float() == "{sign.top.mul_int(lead)}e{place - 2}".to_float()
+      }
+    }
+  }
+}
+
+test "a difference is 0 just if it's too close to zero" (a: Lead, b: Lead) {
+  unit = Ratio(2).pow(-1029) else panic("2 isn't zero")  // The range starts at 128 of these.
+  (x, y) = (unit.times(Ratio(a + 28)), unit.times(Ratio(b + 28)))
+  expected = if (a - b).abs() < 128 { Ratio(0) } else { unit.times(Ratio(a - b)) }
+  expect answer(:subtract, [x, y]) == expected and answer(:add, [x, y.negated()]) == expected
+}
+
+test "a whole power dies away to 0, however far it goes" {
+  base = Ratio(each(1, -1), 2)
+  expect answer(:power, [base, Ratio(1022)]) == Ratio(2).pow(-1022)
+  count = number(each("1023", "1443", "2001", "1e300"))
+  expect answer(:power, [base, count]) == Ratio(0)
+  expect answer(:power, [base, count.negated().minus(Ratio(1))]) is none
+}
+
 type Places = Int where 0 <= it <= 30
 
 fn compare_with_model(operation: Operation, x: Ratio, y: Ratio = Ratio(0)) {
@@ -85,6 +136,7 @@ test "a result that has to be rounded is the float nearest to the true one" (
   near_one = Ratio(1).plus(number("{digits}e-{places + 5}"))
   compare_with_model(:power, near_one, number("{count}e{places}").plus(Ratio(13, 20)))
   compare_with_model(:exp, Ratio(digits, 50))
+  compare_with_model(:exp, Ratio(-Int(digits).abs(), 25))
   for x in [near_one, number("{Int(digits).abs() + 1}e{count}")] {
     for operation in [Operation.sqrt, :cbrt, :ln, :log10] { compare_with_model(operation, x) }
     compare_with_model(:power, x, Ratio(2 * Int(count) + 1, 200))
