@@ -29,6 +29,7 @@ printed. The one exception is an unused formula that can't be checked in full.
 13. The kind of line ends in my worksheet never changes a result or a report.
 14. A printed number is the calculated one, rounded to the nearest, with a half going away from
     zero.
+15. A nonzero result is rounded to 0 only if it's too close to zero for the range.
 
 ## Other rules
 - Only the first mistake is reported. Syntax comes first, then names, then the dimensions of
@@ -61,8 +62,9 @@ printed. The one exception is an unused formula that can't be checked in full.
   exponent.
 - A fractional power of a unit is refused if its size can't be split into primes, since rule 1 rests
   on that. It always can be if each number in it has at most 18 significant digits.
-- A nonzero value outside a float's normal range, about 1e-308 to 1e308 in SI, is an error. So is a
-  unit whose exact size takes more than 100,000 bits to write.
+- A unit whose exact size takes more than 100,000 bits to write is refused as out of range.
+- A sum is rounded to 0 as it goes, as `a + b + c` would be, whenever the total so far is too close
+  to zero.
 - A negative number has no fractional power, though `cbrt` accepts one. `0^0` is 1, and `-2^2` is
   -4.
 - `round_up` and `round_down` treat a value as a whole number of steps if it differs from one by

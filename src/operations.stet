@@ -230,9 +230,12 @@ pub fn Operation.kept_exactly(self, operands: [Ratio]) -> Ratio? {
   if numbers.is_kept_exactly(number) { number } else { none }
 }
 
+// Rounds a result to the nearest float, or to 0 if it's too close to zero for a float's range.
+// Fails if it's too large, which none stands for too.
 fn in_range(number: Ratio?) -> Ratio {
   some(found) = number else fail Fault.out_of_range
-  numbers.rounded(found) else fail Fault.out_of_range
+  if numbers.rounded(found) is some(nearest) { return nearest }
+  if found.abs().is_less_than(Ratio(1)) { Ratio.zero() } else { fail Fault.out_of_range }
 }
 
 fn power_of_exact_root(base: Ratio, exponent: Ratio) -> Ratio? {
@@ -293,5 +296,5 @@ pub fn Operation.calculate(self, operands: [Ratio]) -> Ratio {
   }
 
   number = @exact(operands) else @approximate(operands)
-  numbers.kept(number) else fail Fault.out_of_range
+  if numbers.is_kept_exactly(number) { number } else { in_range(number) }
 }

@@ -58,9 +58,15 @@ test "a calculation with no answer fails" {
   expect result(:power, "-8 0.2") fails :negative_root
   expect result(each(:ln, :log10), each("0", "-1")) fails :bad_logarithm
   expect result(each(:round_up, :round_down), each("1 0", "1 -1")) fails :bad_step
-  expect result(:multiply, each("1e200 1e200", "1e-200 1e-200")) fails :out_of_range
-  expect result(:power, each("10 400", "10 -400.5", "2 1e300")) fails :out_of_range
-  expect result(:exp, each("1000", "-1000")) fails :out_of_range
+  expect result(:multiply, "1e200 1e200") fails :out_of_range
+  expect result(:power, each("10 400", "10 400.5", "2 1e300")) fails :out_of_range
+  expect result(:exp, "1000") fails :out_of_range
+}
+
+test "a result that's too close to zero is 0" {
+  expect result(:multiply, "1e-200 1e-200") == "0"
+  expect result(:power, "10 -400.5") == "0"
+  expect result(:exp, "-1000") == "0"
 }
 
 test "any operands give a number in range, or a fault" (operation: Operation, x: F64, y: F64) {

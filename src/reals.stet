@@ -50,9 +50,12 @@ pub fn ln(x: Ratio) -> Ratio {
 
 pub fn log10(x: Ratio) -> Ratio { ln(x).divided_by(ln_10) else panic("ln 10 isn't zero") }
 
-// Returns none if the result is far outside a float's range.
+// Returns none if the result is far above a float's range, and 0 if it's far below.
 pub fn exp(x: Ratio) -> Ratio? {
-  if Ratio(max_logarithm).is_less_than(x.abs()) { return none }
+  if Ratio(max_logarithm).is_less_than(x.abs()) {
+    return if x.is_negative() { Ratio.zero() } else { none }
+  }
+
   division = to_fixed(x).div_rem_floor(to_fixed(ln_2)) else panic("ln 2 isn't zero")
   doublings = division.quotient.to_int() else panic("x is small")
   var sum = Integer.from_int(0), term = to_fixed(Ratio(1)), count = 0
@@ -65,7 +68,7 @@ pub fn exp(x: Ratio) -> Ratio? {
   from_fixed(sum).times(power_of_two(doublings))
 }
 
-// Takes a base above zero. Returns none if the result is far outside a float's range.
+// Takes a base above zero. Far outside a float's range, it returns what `exp` does.
 pub fn power(base: Ratio, exponent: Ratio) -> Ratio? { exp(exponent.times(ln(base))) }
 
 // Takes a number above zero. Returns none unless its root is whole.
