@@ -53,9 +53,19 @@ pub fn parse(numeral: Str) -> Ratio? {
 // Returns 1 unless `count` is above zero.
 fn ten_to_the(count: Int) -> Integer { Integer.from_int(10).pow(max(count, 0)) }
 
+// Says that `size` times 10 to the power `shift` has `digits` digits before the point, and that
+// `count` is the whole number nearest to it, or the one above if it's halfway.
+spec fn is_rounded(size: Fraction, digits: Int, count: Int, shift: Int) -> Bool {
+  (top, bottom) = (size.top * big.power(10, shift), size.bottom * big.power(10, -shift))
+  bottom * big.power(10, digits - 1) <= top < bottom * big.power(10, digits)
+    and (2 * count - 1) * bottom <= 2 * top < (2 * count + 1) * bottom
+}
+
 // Takes a number above zero. Moves its point `shift` places to the right, so that it has `digits`
 // digits before the point, and returns the nearest whole number and that shift. A half goes up.
 fn leading_digits(size: Ratio, digits: Digits) -> (Integer, Int) {
+  claim is_rounded(size.value(), digits, result.0.value(), result.1)
+
   // A bit is worth about 0.3 digits, and the loop mends this guess.
   bits = size.top.magnitude.bit_length() - size.bottom.magnitude.bit_length()
   var shift = digits - 1 - (3 * bits).floor_div(10)
