@@ -1,12 +1,7 @@
 # Notes
 
 ## Open questions
-- Is the smallest cell that's big enough the one to pick, if a column isn't smallest first? The
-  ticket takes the first such row, but then moving a row would change a number, against rule 8. So
-  `pick` takes the smallest, which is the first whenever each row is larger than the one above.
-- Which row should `pick` take if several tie, such as two gauges of one diameter? Rule 8 rules out
-  the top one, so it takes the one whose name comes first. Renaming a tied row can therefore change
-  what a second column gives. The other choice would be to refuse the tie.
+None.
 
 ## Rules that must always hold
 1. Changing the units that I write a value in, or ask for a result in, never changes the physical

@@ -130,6 +130,16 @@ test "the questions that the owner settled" {
   expect outcome("show 1 [3/4 in] in [1/in]") == "1 [3/4 in] = 0.75 [1/in]"
 }
 
+test "rounding error can stop a square root of zero, and the README's way round it works" {
+  source = """
+    speed(p) = sqrt(2 * p / (1.2 [kg/m^3]))
+    p = 10 [Pa] - 1.2 [kg/m^3] * speed(10 [Pa])^2 / 2
+
+    """
+  expect outcome(source + "show speed(p)").starts_with("w:1:12: error: a negative number has no")
+  expect outcome(source + "show speed(max(p, 0 [Pa]))") == "speed(max(p, 0 [Pa])) = 0 [m/s]"
+}
+
 // The rest compares generated worksheets with a plain model, which calls none of the program.
 
 // Each spelling in a row is the same quantity.
