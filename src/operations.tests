@@ -89,9 +89,9 @@ test "a result is 0 just if it's too close to zero, and is refused just if it's 
   lead: Lead,
   far: Far,
 ) {
+  (head, sign) = (Ratio(lead, 100), Ratio(each(1, -1)))
   for place in [-far, -309, -308, -307, 307, 308, 309, far] {
     (half, rest) = (place / 2, place - place / 2)
-    (head, sign) = (Ratio(lead, 100), Ratio(each(1, -1)))
     factor = number("1e{half}").times(head)
     logarithm = reals.ln(factor).plus(reals.ln(number("1e{rest}")))
     answers = [
