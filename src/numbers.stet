@@ -99,5 +99,6 @@ pub fn format(number: Ratio, digits: Digits) -> Text {
   exponent = figures.size - 1 - shift
   if 0 <= exponent < digits { return sign + with_point(figures, exponent + 1) }
   if -4 <= exponent < 0 { return sign + with_point("0".repeat(-exponent) + figures, 1) }
-  "{sign}{with_point(figures, 1)}e{if exponent < 0 { "-" } else { "+" }}{exponent.abs().zero_pad(2)}"
+  marker = if exponent < 0 { "e-" } else { "e+" }
+  "{sign}{with_point(figures, 1)}{marker}{exponent.abs().zero_pad(2)}"
 }
