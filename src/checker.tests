@@ -1,3 +1,4 @@
+import ./helpers { headline }
 import ./parser
 
 // Returns the dimension of each result, or else the report.
@@ -9,8 +10,6 @@ fn verdict(source: Str) -> Text {
     e.report("w", source)
   }
 }
-
-fn headline(source: Str) -> Text { verdict(source).cut('\n').0 }
 
 test "airflow over speed is an area, and its root is a length" {
   expect verdict("a = 1200 [cfm] / 5 [m/s]\nshow a\nshow sqrt(4 * a / pi) in [mm], [in]")

@@ -1,9 +1,4 @@
-import ./parser
-
-// Returns the results, or else the report.
-fn outcome(source: Str) -> Text {
-  { evaluate(checker.check(parser.parse(source)), 6).trim_end() } catch e { e.report("w", source) }
-}
+import ./helpers { outcome, output }
 
 test "a duct is sized in mixed units" {
   expect outcome("""
@@ -255,10 +250,7 @@ test "worksheets agree with the model, in any units" (moves: Moves) {
 
   last = values[moves.size]
   request = "show v{moves.size} in [ft^({last.length}/{parts})*s^({last.time}/{parts})]"
-  answers = [0, 1, 2].map(respelling => {
-    evaluate(checker.check(parser.parse(worksheet(moves, respelling) + request)), 15)
-  })
-
+  answers = [0, 1, 2].map(respelling => output(worksheet(moves, respelling) + request, 15))
   expect answers[0] == answers[1] and answers[1] == answers[2]
 
   expected = last.si / 0.3048.pow(F64(last.length) / F64(parts))

@@ -2,7 +2,7 @@
 // operation and every base dimension, each written in several sets of units.
 import ./checker
 import ./dimension { Dimension }
-import ./evaluator
+import ./helpers { output }
 import ./model { Exponents, Expression, Outcome, Quantity }
 import ./numbers
 import ./parser
@@ -15,10 +15,8 @@ fn dimension_of(exponents: Exponents) -> Dimension {
   found
 }
 
-fn results(source: Str) -> Text { evaluator.evaluate(checker.check(parser.parse(source)), 15) }
-
-fn refusal(writer: Writer, trail: [Int]) -> Problem {
-  _ = results(writer.text) catch found {
+fn problem_at(writer: Writer, trail: [Int]) -> Problem {
+  _ = output(writer.text, 15) catch found {
     expect [found.at.start] + found.calls.map(call => call.at.start)
       == trail.map(id => writer.offsets[id])
     return found
@@ -31,7 +29,7 @@ fn refusal(writer: Writer, trail: [Int]) -> Problem {
 fn compare_value(edit writer: Writer, expression: Expression, expected: Quantity) {
   _ = writer.show(expression, [])
   sizes = writer.show(expression, List.filled(3, expected.exponents))
-  [in_si, in_units] = results(writer.text)
+  [in_si, in_units] = output(writer.text, 15)
       .lines()
       .map(line => line.split_text(" = ").map(part => Text(part)))
     else panic("there are two")
@@ -54,12 +52,12 @@ fn compare(seed: u64) -> Outcome {
       :value(quantity) => compare_value(edit writer, expression, quantity)
       :mismatch(trail, first, second) => {
         _ = writer.show(expression, [])
-        expect refusal(writer, trail).details.map(line => Text(line.cut(':').1?.trim() else ""))
+        expect problem_at(writer, trail).details.map(line => Text(line.cut(':').1?.trim() else ""))
           == [first, second].map(exponents => dimension.describe(dimension_of(exponents)))
       }
       :no_answer(trail) => {
         _ = writer.show(expression, [])
-        expect refusal(writer, trail).details.is_empty()
+        expect problem_at(writer, trail).details.is_empty()
       }
       :not_modeled => {}
     }

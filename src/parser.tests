@@ -15,7 +15,7 @@ fn steps_of(expression: Str) -> Text {
 }
 
 // Returns the text that the problem points to, and its message.
-fn complaint(source: Str) -> Text {
+fn syntax_mistake(source: Str) -> Text {
   _ = parse(source) catch e { return "{source[e.at.start..e.at.end]}: {e.message}" }
   "accepted"
 }
@@ -36,13 +36,13 @@ test "a request keeps its wording" {
   [request] = parse("show (a +  # why\n  2) in [mm], [in]").requests else panic("there's one")
   expect request.label == "(a + 2)"
   expect request.targets.map(target => target.text) == ["[mm]", "[in]"]
-  expect complaint("show 5 in [mm/m]") == "accepted"
+  expect syntax_mistake("show 5 in [mm/m]") == "accepted"
 }
 
 test "a value that could be read in two ways is refused" {
-  expect complaint(each("a = 3/4 [in]", "a = -3/4 [in]", "a = b * 3 / 4 [in]"))
+  expect syntax_mistake(each("a = 3/4 [in]", "a = -3/4 [in]", "a = b * 3 / 4 [in]"))
     == "/: it's unclear whether the unit is above or below this `/`"
-  expect complaint("a = 2 [m]^2")
+  expect syntax_mistake("a = 2 [m]^2")
     == "^: it's unclear whether this power is of the unit or the whole value"
 }
 
@@ -95,32 +95,35 @@ test "a unit goes below the line just if the factor above has a name or a unit" 
 }
 
 test "a unit after a power of ten isn't taken into the exponent" {
-  expect complaint("humidity = 2 * 10^1 [g/kg]")
+  expect syntax_mistake("humidity = 2 * 10^1 [g/kg]")
     == "^: it's unclear whether the unit belongs to this exponent or the whole value"
 }
 
 test "mistakes in an expression" {
-  expect complaint("a = 5 in") == "in: a unit goes in brackets, as in `5 [in]`"
-  expect complaint("a = b [m]") == "[: a unit can only follow a number, as in `x * 1 [m]`"
-  expect complaint("a = 1 +") == ": expected a number, a name or `(`, but found the end of the line"
-  expect complaint("a = 1 b") == "b: expected the end of the line, but found `b`"
-  expect complaint("a = sqrt(1, 2)") == "sqrt: `sqrt` takes 1 argument, but has 2 here"
-  expect complaint("f(x) = x(2)") == "x: `x` isn't a formula. To multiply, write `x * (…)`"
-  expect complaint("a = 1e308 [km]") == "1e308 [km]: this number is too large, or too close to zero"
-  expect complaint("show a in mm")
+  expect syntax_mistake("a = 5 in") == "in: a unit goes in brackets, as in `5 [in]`"
+  expect syntax_mistake("a = b [m]") == "[: a unit can only follow a number, as in `x * 1 [m]`"
+  expect syntax_mistake("a = 1 +")
+    == ": expected a number, a name or `(`, but found the end of the line"
+  expect syntax_mistake("a = 1 b") == "b: expected the end of the line, but found `b`"
+  expect syntax_mistake("a = sqrt(1, 2)") == "sqrt: `sqrt` takes 1 argument, but has 2 here"
+  expect syntax_mistake("f(x) = x(2)") == "x: `x` isn't a formula. To multiply, write `x * (…)`"
+  expect syntax_mistake("a = 1e308 [km]")
+    == "1e308 [km]: this number is too large, or too close to zero"
+  expect syntax_mistake("show a in mm")
     == "mm: expected a unit in brackets, such as `[m]`, but found `mm`"
-  expect complaint("a = {"-".repeat(300)}1") == "-: this is nested more than 200 levels deep"
+  expect syntax_mistake("a = {"-".repeat(300)}1") == "-: this is nested more than 200 levels deep"
 }
 
 test "mistakes in a definition" {
-  expect complaint("a = 1\na(x) = 2") == "a: `a` is already defined"
-  expect complaint("f(x, x) = 1") == "x: `x` is already a parameter"
-  expect complaint(each("pi = 3", "f(pi) = 3")) == "pi: `pi` is built in, so choose another name"
-  expect complaint("1 + 2") == "1: expected a definition, `show` or `unit`, but found `1`"
+  expect syntax_mistake("a = 1\na(x) = 2") == "a: `a` is already defined"
+  expect syntax_mistake("f(x, x) = 1") == "x: `x` is already a parameter"
+  expect syntax_mistake(each("pi = 3", "f(pi) = 3"))
+    == "pi: `pi` is built in, so choose another name"
+  expect syntax_mistake("1 + 2") == "1: expected a definition, `show` or `unit`, but found `1`"
 }
 
 test "200 pairs of parentheses aren't too many" {
-  expect complaint("a = {"(".repeat(200)}1{")".repeat(200)}") == "accepted"
+  expect syntax_mistake("a = {"(".repeat(200)}1{")".repeat(200)}") == "accepted"
 }
 
 test "every kind of nesting may go 200 deep, and no deeper" {
@@ -133,6 +136,6 @@ test "every kind of nesting may go 200 deep, and no deeper" {
     "{"1^".repeat(depth)}1",
     "1 [{"(".repeat(depth)}m{closing}]",
   )
-  expect complaint("a = {expression}")
+  expect syntax_mistake("a = {expression}")
     .ends_with(if depth == 200 { "accepted" } else { "this is nested more than 200 levels deep" })
 }

@@ -1,6 +1,6 @@
 // Whole worksheets that pick from a table.
 import random
-import ./schedules { headline, listing, outcome }
+import ./helpers { headline, listing, outcome }
 
 const stock = """
   table stock: d, weight
@@ -81,12 +81,12 @@ test "pick takes two or three arguments" {
     .starts_with("w:6:6: error: `pick` takes a need and then one or two whole columns")
 }
 
-fn complaint(arguments: Str) -> Text {
+fn headline_for_arguments(arguments: Str) -> Text {
   headline("show pick({arguments})\ntable t: x\na: 1\nend\ntable u: x\na: 1\nend")
     .trim_prefix("w:1:")
 }
 
-test complaint {
+test headline_for_arguments {
   "1, t.x, u.x" => "6: error: `pick` needs two columns of one table, but has `t.x` and `u.x`"
   "1, v.x"      => "14: error: there's no table named `v`"
   "1, t.y, t.x" => "14: error: table `t` has no column `y`"
@@ -95,7 +95,7 @@ test complaint {
 }
 
 test "the need can't be a whole column" {
-  expect complaint(each("t.x, t.x", "u.x, t.x, t.x")).contains(".x` is a whole column")
+  expect headline_for_arguments(each("t.x, t.x", "u.x, t.x, t.x")).contains(".x` is a whole column")
 }
 
 test "a worksheet's own `pick` wins, wherever it's defined" {

@@ -1,9 +1,7 @@
 // Prints numbers that are made from their digits, so that the right rounding is known beforehand.
 import printf
-import ./checker
-import ./evaluator
+import ./helpers { output }
 import ./numbers { Digits }
-import ./parser
 import ./ratio { Ratio }
 
 // What follows the digits that are printed. A nudge then moves it very slightly in size.
@@ -75,10 +73,6 @@ table Length | unit: Str   | place: Int {
 fn Sample.expression(self, digits: Digits, place: Int, length: Length) -> Text {
   nudge = "{@tail.nudge}e-{295 - max(place + length.place, 0)} [m]"
   "{@sign()}({@numeral(digits, place)} {length.unit} + {nudge})"
-}
-
-fn output(source: Str, digits: Digits) -> Text {
-  evaluator.evaluate(checker.check(parser.parse(source)), digits)
 }
 
 type Place = Int where -20 <= it <= 20

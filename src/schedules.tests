@@ -1,23 +1,5 @@
 // Whole worksheets that have tables.
-import ./checker
-import ./evaluator
-import ./parser
-import ./summary
-
-// Returns the results, or else the report.
-pub fn outcome(source: Str) -> Text {
-  {
-    evaluator.evaluate(checker.check(parser.parse(source)), 6).trim_end()
-  } catch e {
-    e.report("w", source)
-  }
-}
-
-pub fn headline(source: Str) -> Text { outcome(source).cut('\n').0 }
-
-pub fn listing(source: Str) -> Text {
-  summary.list_dimensions(checker.check(parser.parse(source))).trim_end()
-}
+import ./helpers { headline, listing, outcome }
 
 const ducts = """
   table ducts: outlet, length
@@ -80,9 +62,11 @@ test "a table can't be named like another definition" {
   expect headline(ducts + ducts) == "w:5:7: error: `ducts` is already defined"
 }
 
-fn complaint(expression: Str) -> Text { headline("{ducts}show {expression}").trim_prefix("w:5:") }
+fn headline_for_expression(expression: Str) -> Text {
+  headline("{ducts}show {expression}").trim_prefix("w:5:")
+}
 
-test complaint {
+test headline_for_expression {
   "pipes.east.length"      => "6: error: there's no table named `pipes`"
   "ducts.west.length"      => "6: error: table `ducts` has no row `west`"
   "ducts.east.width"       => "6: error: table `ducts` has no column `width`"
@@ -180,9 +164,11 @@ test "a column hides a value but not a formula, and a called formula doesn't see
   expect headline(source + "t.y = g(1)\ng(n) = y") == "w:7:8: error: `y` isn't defined"
 }
 
-fn column_complaint(statements: Str) -> Text { headline(ducts + statements).trim_prefix("w:") }
+fn headline_for_statements(statements: Str) -> Text {
+  headline(ducts + statements).trim_prefix("w:")
+}
 
-test column_complaint {
+test headline_for_statements {
   "pipes.x = 1"                => "5:1: error: there's no table named `pipes`"
   "ducts.length = 1"           => "5:1: error: table `ducts` already has a column `length`"
   "ducts.x = 1\nducts.x = 2"   => "6:1: error: table `ducts` already has a column `x`"
@@ -384,9 +370,7 @@ test "a schedule is printed in its place, with its rows as written" {
       """
 }
 
-fn schedule_complaint(line: Str) -> Text { column_complaint(line) }
-
-test schedule_complaint {
+test headline_for_statements {
   "show pipes: length"                         => "5:6: error: there's no table named `pipes`"
   "show ducts: length, width"                  => "5:21: error: table `ducts` has no column `width`"
   "show ducts:"                                => "5:12: error: expected the name of a column, but found the end of the line"

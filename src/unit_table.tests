@@ -9,7 +9,7 @@ fn meaning(written: Str, declarations: Str = "") -> Text {
   "{numbers.format(worth, 7)} {dimension.standard_unit(unit.dimension) else ""}".trim()
 }
 
-fn complaint(written: Str, declarations: Str = "") -> Text {
+fn unit_mistake(written: Str, declarations: Str = "") -> Text {
   meaning(written, declarations) catch problem { problem.message }
 }
 
@@ -109,14 +109,14 @@ test "a worksheet declares units, and base dimensions" {
 }
 
 test "mistakes in a unit" {
-  expect complaint("[furlong]") == "there's no unit named `furlong`"
-  expect complaint("[degC]") == "there's no unit named `degC`"
-  expect complaint("[m^1/2]") == "this needs parentheses, as in `[m^(1/2)]` or `[m^3/(100 s)]`"
-  expect complaint("[]") == "expected the name of a unit, but found `]`"
-  expect complaint("[N m]") == "expected `]`, but found `m`"
-  expect complaint("[m^(1/0)]") == "division by zero"
-  expect complaint("[0 m]") == "a unit's size can't be zero"
-  expect complaint("[{"(".repeat(300)}m{")".repeat(300)}]")
+  expect unit_mistake("[furlong]") == "there's no unit named `furlong`"
+  expect unit_mistake("[degC]") == "there's no unit named `degC`"
+  expect unit_mistake("[m^1/2]") == "this needs parentheses, as in `[m^(1/2)]` or `[m^3/(100 s)]`"
+  expect unit_mistake("[]") == "expected the name of a unit, but found `]`"
+  expect unit_mistake("[N m]") == "expected `]`, but found `m`"
+  expect unit_mistake("[m^(1/0)]") == "division by zero"
+  expect unit_mistake("[0 m]") == "a unit's size can't be zero"
+  expect unit_mistake("[{"(".repeat(300)}m{")".repeat(300)}]")
     == "this is nested more than 200 levels deep"
 }
 
@@ -124,19 +124,19 @@ test "a fractional power needs a size that can be split into primes" {
   expect meaning("[(0.999999999999999989e-100 m)^0.5]") == "1e-50 m^(1/2)"
   long = "unit long = 1.00000000000000000039 [m]"
   expect meaning(each("[long]", "[(long^2)^0.5]"), long) == "1 m"
-  expect complaint("[long^0.5]", long)
+  expect unit_mistake("[long^0.5]", long)
     == "this unit's size has too many digits for a fractional power"
 }
 
 test "mistakes in a declaration" {
-  expect complaint("[m]", "unit ft = 0.3 [m]") == "there's already a unit named `ft`"
-  expect complaint("[m]", "unit loop = [loop]") == "there's no unit named `loop`"
-  expect complaint("[m]", "unit length")
+  expect unit_mistake("[m]", "unit ft = 0.3 [m]") == "there's already a unit named `ft`"
+  expect unit_mistake("[m]", "unit loop = [loop]") == "there's no unit named `loop`"
+  expect unit_mistake("[m]", "unit length")
     == "`length` is the name of a dimension, so it can't be a unit"
 }
 
 test "a unit can't be named as a plain number's dimension is" {
-  expect complaint("[m]", "unit dimensionless")
+  expect unit_mistake("[m]", "unit dimensionless")
     == "`dimensionless` is the name of a dimension, so it can't be a unit"
 }
 

@@ -1,9 +1,7 @@
 // Compares generated schedules with the same worksheets written out by hand, which have no tables,
 // and with the same schedules in another order.
 import random
-import ./checker
-import ./evaluator
-import ./parser
+import ./helpers { output }
 
 // Each row has the position of its feeder, and an expression for each written column.
 data Row { name: Text, feeder: Int?, cells: List<Text> }
@@ -126,11 +124,8 @@ fn Plan.by_hand(self) -> Text {
 
 // Returns each result without its label, or else the problem's message.
 fn results(source: Str) -> List<Text> {
-  output = evaluator.evaluate(checker.check(parser.parse(source)), 15) catch e {
-    return [e.message]
-  }
-
-  output.lines().map(line => Text(line.cut('=').1 else panic("a result has a label")))
+  printed = output(source, 15) catch e { return [e.message] }
+  printed.lines().map(line => Text(line.cut('=').1 else panic("a result has a label")))
 }
 
 test "each cell is what it would be as a named value" (seed: u64) {
