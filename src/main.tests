@@ -1,9 +1,25 @@
-// These tests run the real main on a simulated machine.
+// These tests run the real main on a simulated machine. Other files' tests use these helpers too.
 import server/scenarios { CommandResult, run_command, start_command, write_file }
 
-fn with_tool(scene: fn()) {
+pub fn with_tool(scene: fn()) {
   scenarios.run(main, autostart: false, files: [("a.air", "d = 1 [m]\nshow d in [in]\n")], scene)
 }
+
+// Runs the command on a worksheet that's saved as s.air.
+pub fn run_sheet(source: Str, options: Str = "") -> CommandResult {
+  write_file("s.air", source)
+  run_command("{options} s.air")
+}
+
+// Expects a mistake to stop the run with no results, and returns the report.
+pub fn full_refusal(source: Str) -> Text {
+  ended = run_sheet(source)
+  expect ended.exit_code == 1 and ended.stdout == ""
+  ended.stderr
+}
+
+// Does the same, and returns the first line of the report.
+pub fn refusal(source: Str) -> Text { full_refusal(source).cut('\n').0 }
 
 test "a worksheet comes from a file or from standard input" with scenarios {
   with_tool(() => {
@@ -65,13 +81,12 @@ test "lost output gives exit code 3" with scenarios {
   })
 }
 
-const office: [u8] = embed "../examples/office.air"
+const office: Str = embed "../examples/office.air"
 
 // These results were also worked out separately, with plain floats.
 test "the office example" with scenarios {
   with_tool(() => {
-    write_file("office.air", office)
-    expect run_command("office.air").stdout == """
+    expect run_sheet(office).stdout == """
       flow = 1197.55 [cfm] = 565.182 [L/s]
       needed = 376.372 [mm] = 14.8178 [in]
       chosen = 400 [mm]
@@ -85,12 +100,11 @@ test "the office example" with scenarios {
   })
 }
 
-const schedule: [u8] = embed "../examples/schedule.air"
+const schedule: Str = embed "../examples/schedule.air"
 
 test "the schedule example" with scenarios {
   with_tool(() => {
-    write_file("s.air", schedule)
-    expect run_command("--digits 4 s.air") == CommandResult {
+    expect run_sheet(schedule, "--digits 4") == CommandResult {
       stdout: """
         ducts   flow [cfm]  d [in]  speed [fpm]  run [Pa]  damper [Pa]
         main          1441      18        815.3     10.63        68.76
@@ -108,23 +122,20 @@ test "the schedule example" with scenarios {
 
 test "a table may come last, with several systems and cells that use others" with scenarios {
   with_tool(() => {
-    write_file(
-      "s.air",
-      """
-        show t: length in [ft], length, run in [in], share
-        show sum(t.length) in [ft]
-        show min(t.run) in [in]
-        t.share = downstream(length) / sum(t.length)
-        t.run = upstream(length)
-        table t: length
-          end from supply: 24 [in]
-          supply: 3 [ft]
-          exhaust: t.supply.length + t.end.length
-        end
+    source = """
+      show t: length in [ft], length, run in [in], share
+      show sum(t.length) in [ft]
+      show min(t.run) in [in]
+      t.share = downstream(length) / sum(t.length)
+      t.run = upstream(length)
+      table t: length
+        end from supply: 24 [in]
+        supply: 3 [ft]
+        exhaust: t.supply.length + t.end.length
+      end
 
-        """,
-    )
-    expect run_command("s.air") == CommandResult {
+      """
+    expect run_sheet(source) == CommandResult {
       stdout: """
         t        length [ft]  length [m]  run [in]  share
         end                2      0.6096        60    0.2
@@ -140,27 +151,24 @@ test "a table may come last, with several systems and cells that use others" wit
 
 test "a worksheet's own definitions win over the words for tables" with scenarios {
   with_tool(() => {
-    write_file(
-      "s.air",
-      """
-        table = 2
-        end = 3
-        from = 4
-        sum(a, b) = a + b
-        speed = 5 [m/s]
-        area(flow) = flow / speed
-        table rooms: flow, speed
-          hall: 500 [L/s], 1.25 [m/s]
-          shop: 1 [m^3/s], speed - 1 [m/s]
-        end
-        rooms.area = area(flow)
-        rooms.own = flow / speed
-        show rooms: area, own
-        show sum(table, end) * from
+    source = """
+      table = 2
+      end = 3
+      from = 4
+      sum(a, b) = a + b
+      speed = 5 [m/s]
+      area(flow) = flow / speed
+      table rooms: flow, speed
+        hall: 500 [L/s], 1.25 [m/s]
+        shop: 1 [m^3/s], speed - 1 [m/s]
+      end
+      rooms.area = area(flow)
+      rooms.own = flow / speed
+      show rooms: area, own
+      show sum(table, end) * from
 
-        """,
-    )
-    expect run_command("s.air") == CommandResult {
+      """
+    expect run_sheet(source) == CommandResult {
       stdout: """
         rooms  area [m^2]  own [m^2]
         hall          0.1        0.4
@@ -174,22 +182,19 @@ test "a worksheet's own definitions win over the words for tables" with scenario
 
 test "--check lists columns among the values" with scenarios {
   with_tool(() => {
-    write_file(
-      "s.air",
-      """
-        ducts.run = upstream(length)
-        limit = 100 [ft]
-        table ducts: outlet, length
-          main: 0 [cfm], 40 [ft]
-          east from main: 400 [cfm], 6 [m]
-        end
-        ducts.spread = length / outlet * 1 [m^2/s]
-        show ducts: run in [ft]
-        show max(ducts.run) / limit
+    source = """
+      ducts.run = upstream(length)
+      limit = 100 [ft]
+      table ducts: outlet, length
+        main: 0 [cfm], 40 [ft]
+        east from main: 400 [cfm], 6 [m]
+      end
+      ducts.spread = length / outlet * 1 [m^2/s]
+      show ducts: run in [ft]
+      show max(ducts.run) / limit
 
-        """,
-    )
-    expect run_command("--check s.air") == CommandResult {
+      """
+    expect run_sheet(source, "--check") == CommandResult {
       stdout: """
         ducts.run: length
         limit: length
@@ -205,86 +210,69 @@ test "--check lists columns among the values" with scenarios {
 
 test "a mixed column stops the run" with scenarios {
   with_tool(() => {
-    write_file(
-      "s.air",
-      """
-        show 1 [m]
-        table ducts: outlet, length
-          main: 0 [cfm], 40 [ft]
-          east from main: 200 [L/s], 6 [m]
-          west from main: 400 [fpm], 25 [ft]
-        end
+    source = """
+      show 1 [m]
+      table ducts: outlet, length
+        main: 0 [cfm], 40 [ft]
+        east from main: 200 [L/s], 6 [m]
+        west from main: 400 [fpm], 25 [ft]
+      end
 
-        """,
-    )
-    ended = run_command("s.air")
-    expect ended.exit_code == 1 and ended.stdout == "" and ended.stderr.contains("s.air:5:")
+      """
+    expect full_refusal(source).contains("s.air:5:")
   })
 }
 
 test "a cell with no answer stops the run" with scenarios {
   with_tool(() => {
-    write_file(
-      "s.air",
-      """
-        table ducts: outlet, length
-          main: 100 [cfm], 40 [ft]
-          capped from main: 0 [cfm], 2 [ft]
-        end
-        ducts.flow = downstream(outlet)
-        ducts.ratio = length / flow
-        show ducts: flow in [cfm]
+    source = """
+      table ducts: outlet, length
+        main: 100 [cfm], 40 [ft]
+        capped from main: 0 [cfm], 2 [ft]
+      end
+      ducts.flow = downstream(outlet)
+      ducts.ratio = length / flow
+      show ducts: flow in [cfm]
 
-        """,
-    )
-    ended = run_command("s.air")
-    expect ended.exit_code == 1 and ended.stdout == "" and ended.stderr.contains("capped")
+      """
+    expect full_refusal(source).contains("capped")
   })
 }
 
 test "rows that feed one another in a circle stop the run" with scenarios {
   with_tool(() => {
-    write_file(
-      "s.air",
-      """
-        table ducts: length
-          main: 40 [ft]
-          east from west: 6 [m]
-          west from east: 25 [ft]
-        end
-        show sum(ducts.length)
+    source = """
+      table ducts: length
+        main: 40 [ft]
+        east from west: 6 [m]
+        west from east: 25 [ft]
+      end
+      show sum(ducts.length)
 
-        """,
-    )
-    ended = run_command("s.air")
-    expect ended.exit_code == 1 and ended.stdout == "" and ended.stderr.contains("east")
+      """
+    expect full_refusal(source).contains("east")
   })
 }
 
 test "a cell that depends on itself stops the run" with scenarios {
   with_tool(() => {
-    write_file(
-      "s.air",
-      """
-        table ducts: length
-          main: 40 [ft]
-          east from main: sum(ducts.length) / 4
-        end
-        show ducts: length
+    source = """
+      table ducts: length
+        main: 40 [ft]
+        east from main: sum(ducts.length) / 4
+      end
+      show ducts: length
 
-        """,
-    )
-    ended = run_command("s.air")
-    expect ended.exit_code == 1 and ended.stdout == "" and ended.stderr.contains("itself")
+      """
+    expect full_refusal(source).contains("itself")
   })
 }
 
-const stock: [u8] = embed "../examples/stock.air"
+const stock: Str = embed "../examples/stock.air"
 
 test "the stock example" with scenarios {
   with_tool(() => {
-    write_file("s.air", stock)
-    expect run_command("s.air") == CommandResult {
+    expect run_sheet(stock) == CommandResult {
       stdout: """
         ducts  need [mm]  d [mm]  steel [kg]
         main     304.616     315        57.6
@@ -296,18 +284,6 @@ test "the stock example" with scenarios {
         """,
     }
   })
-}
-
-fn run_sheet(source: Str, options: Str = "") -> CommandResult {
-  write_file("s.air", source)
-  run_command("{options} s.air")
-}
-
-// Returns the first line of the report.
-fn refusal(source: Str) -> Text {
-  ended = run_sheet(source)
-  expect ended.exit_code == 1 and ended.stdout == ""
-  ended.stderr.cut('\n').0
 }
 
 test "a unit after a division of plain numbers is refused at the `/`" with scenarios {
