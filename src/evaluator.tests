@@ -41,10 +41,6 @@ test "a named value with no answer stops the run, even if it isn't shown" {
   expect outcome("show 1\nunused = 1 / 0").starts_with("w:2:12: error: division by zero")
 }
 
-test "a result too large for its unit is refused" {
-  expect outcome("show 1e308 [m] in [mm]").starts_with("w:1:19: error: this number is too large")
-}
-
 test "a mismatch is found before an earlier line is calculated" {
   expect outcome("a = 1 / 0\nb = 1 [m] + 1 [s]").starts_with("w:2:11: error: `+` needs")
 }

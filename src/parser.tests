@@ -1,3 +1,6 @@
+import server/scenarios { CommandResult }
+import ./main { refusal, run_sheet, with_tool }
+
 fn postfix(body: [Step]) -> Text {
   body
     .map(step => match step.action {
@@ -44,6 +47,43 @@ test "a value that could be read in two ways is refused" {
     == "/: it's unclear whether the unit is above or below this `/`"
   expect syntax_mistake("a = 2 [m]^2")
     == "^: it's unclear whether this power is of the unit or the whole value"
+}
+
+test "a unit after a division of plain numbers is refused at the `/`" with scenarios {
+  with_tool(() => {
+    unclear = "error: it's unclear whether the unit is above or below this `/`"
+    expect refusal("show (12 + 8)/2 [g/kg] in [g/kg]\n") == "s.air:1:14: {unclear}"
+    expect refusal("air = 2 [kg/s]\nshow air * 2^3/4 [g/kg] in [g/s]\n") == "s.air:2:15: {unclear}"
+    expect refusal("show (3)/4 [in]") == "s.air:1:9: {unclear}"
+    expect refusal("q = 1 [cfm]\nshow q * (1 + 0.1) / 1000 [fpm]") == "s.air:2:20: {unclear}"
+  })
+}
+
+test "a division is accepted if it's clear, or has a name or a unit on top" with scenarios {
+  with_tool(() => {
+    source = """
+      flow = 1000 [cfm]
+      n = 3
+      show (12 + 8)/2 * 1 [g/kg] in [g/kg]
+      show (12 [g/kg] + 8 [g/kg])/2 in [g/kg]
+      show (12 + 8)/(2 [h]) in [1/h]
+      show (1 + 0.1) * flow / 1000 [fpm] in [ft^2]
+      show (n + 1)/2 [h] in [1/h]
+      show (300 [cfm] + 200 [cfm]) / 1000 [fpm] in [ft^2]
+
+      """
+    expect run_sheet(source) == CommandResult {
+      stdout: """
+        (12 + 8)/2 * 1 [g/kg] = 10 [g/kg]
+        (12 [g/kg] + 8 [g/kg])/2 = 10 [g/kg]
+        (12 + 8)/(2 [h]) = 10 [1/h]
+        (1 + 0.1) * flow / 1000 [fpm] = 1.1 [ft^2]
+        (n + 1)/2 [h] = 2 [1/h]
+        (300 [cfm] + 200 [cfm]) / 1000 [fpm] = 0.5 [ft^2]
+
+        """,
+    }
+  })
 }
 
 // Something that can stand just before a `/`.

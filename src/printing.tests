@@ -1,8 +1,63 @@
-// Prints numbers that are made from their digits, so that the right rounding is known beforehand.
+// How numbers are rounded when they're printed.
 import printf
+import server/scenarios { CommandResult }
 import ./helpers { output }
+import ./main { run_sheet, with_tool }
 import ./numbers { Digits }
 import ./ratio { Ratio }
+
+test "a half is printed away from zero, in any unit" with scenarios {
+  with_tool(() => {
+    source = """
+      show 0.125 [in] in [mm], [cm]
+      show -1.015
+      show 3.17499999999999999999
+      show 3.17500000000000000001
+      show 1205
+      show 999.5
+      table ducts: flow
+        main: 112.5 [L/s]
+        back: -20.25 [L/s]
+      end
+      show ducts: flow in [L/s], flow
+
+      """
+    expect run_sheet(source, "--digits 3") == CommandResult {
+      stdout: """
+        0.125 [in] = 3.18 [mm] = 0.318 [cm]
+        -1.015 = -1.02
+        3.17499999999999999999 = 3.17
+        3.17500000000000000001 = 3.18
+        1205 = 1.21e+03
+        999.5 = 1e+03
+        ducts  flow [L/s]  flow [m^3/s]
+        main          113         0.113
+        back        -20.3       -0.0203
+
+        """,
+    }
+  })
+}
+
+test "a half in a table with mixed line ends" with scenarios {
+  with_tool(() => {
+    source = "# my sheet\rtable ducts: length # two rows\r  main: 12.0625 [in]\r\n"
+      + "  east from main: (1 [m] # goes on\r    + 50 [cm])\nend\r"
+      + "show ducts.main.length in [mm] # a half\rshow ducts.east.length\r"
+    expect run_sheet(source)
+      == CommandResult { stdout: "ducts.main.length = 306.388 [mm]\nducts.east.length = 1.5 [m]\n" }
+  })
+}
+
+test "a number just short of a half goes down, even if it's long in its unit" with scenarios {
+  with_tool(() => {
+    expect run_sheet("a = 0.125 [m] - 1e-300 [m]\nshow a in [m], [km]", "--digits 2")
+      == CommandResult { stdout: "a = 0.12 [m] = 0.00012 [km]\n" }
+  })
+}
+
+// The rest print numbers that are made from their digits, so that the right rounding is known
+// beforehand.
 
 // What follows the digits that are printed. A nudge then moves it very slightly in size.
 table Tail    | text: Str | nudge: Int | rounds_away: Bool {

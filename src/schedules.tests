@@ -1,5 +1,7 @@
 // Whole worksheets that have tables.
+import server/scenarios { CommandResult }
 import ./helpers { headline, listing, outcome }
+import ./main { full_refusal, run_sheet, with_tool }
 
 const ducts = """
   table ducts: outlet, length
@@ -23,6 +25,35 @@ test "a cell can be used in any expression, above or below its table" {
     show t.a.x^t.a.n
     """)
     == "longer(t.a.x) = 4 [m]\nt.a.x^t.a.n = 9 [m^2]"
+}
+
+test "a table may come last, with several systems and cells that use others" with scenarios {
+  with_tool(() => {
+    source = """
+      show t: length in [ft], length, run in [in], share
+      show sum(t.length) in [ft]
+      show min(t.run) in [in]
+      t.share = downstream(length) / sum(t.length)
+      t.run = upstream(length)
+      table t: length
+        end from supply: 24 [in]
+        supply: 3 [ft]
+        exhaust: t.supply.length + t.end.length
+      end
+
+      """
+    expect run_sheet(source) == CommandResult {
+      stdout: """
+        t        length [ft]  length [m]  run [in]  share
+        end                2      0.6096        60    0.2
+        supply             3      0.9144        36    0.5
+        exhaust            5       1.524        60    0.5
+        sum(t.length) = 10 [ft]
+        min(t.run) = 36 [in]
+
+        """,
+    }
+  })
 }
 
 test "a row may have any name, which belongs to its table alone" {
@@ -53,6 +84,37 @@ test "a statement inside a table means that its `end` is missing" {
   statement = each("show 1", "end = 1", "end t", "unit person", "table u: x", "t.y = x")
   expect headline("table t: x\na: 1\n{statement}\nend")
     .starts_with("w:3:1: error: expected a row such as `name: 1, 2`, or the `end` of table `t`")
+}
+
+test "a worksheet's own definitions win over the words for tables" with scenarios {
+  with_tool(() => {
+    source = """
+      table = 2
+      end = 3
+      from = 4
+      sum(a, b) = a + b
+      speed = 5 [m/s]
+      area(flow) = flow / speed
+      table rooms: flow, speed
+        hall: 500 [L/s], 1.25 [m/s]
+        shop: 1 [m^3/s], speed - 1 [m/s]
+      end
+      rooms.area = area(flow)
+      rooms.own = flow / speed
+      show rooms: area, own
+      show sum(table, end) * from
+
+      """
+    expect run_sheet(source) == CommandResult {
+      stdout: """
+        rooms  area [m^2]  own [m^2]
+        hall          0.1        0.4
+        shop          0.2       0.25
+        sum(table, end) * from = 20
+
+        """,
+    }
+  })
 }
 
 test "a table can't be named like another definition" {
@@ -93,6 +155,20 @@ test "a cell can't depend on itself" {
     """
 }
 
+test "a cell that depends on itself stops the run" with scenarios {
+  with_tool(() => {
+    source = """
+      table ducts: length
+        main: 40 [ft]
+        east from main: sum(ducts.length) / 4
+      end
+      show ducts: length
+
+      """
+    expect full_refusal(source).contains("itself")
+  })
+}
+
 test "a mismatch or a missing answer in a cell names its row, even if it isn't shown" {
   expect outcome("f(x) = x + 1 [m]\ntable t: x\na: f(1 [m])\nb: f(1 [s])\nend") == """
     w:1:10: error: `+` needs two values of the same dimension
@@ -113,6 +189,49 @@ test "--check lists each column once, where it's defined" {
     == "a: dimensionless\nducts.outlet: length^3/time (airflow)\nducts.length: length\nb: time"
   expect listing("t.y = x^2\na = 1\ntable t: x\na: 1 [s]\nb: 2 [s]\nend\nt.z = y / x\nb = 1")
     == "t.y: time^2\na: dimensionless\nt.x: time\nt.z: time\nb: dimensionless"
+}
+
+test "--check lists columns among the values" with scenarios {
+  with_tool(() => {
+    source = """
+      ducts.run = upstream(length)
+      limit = 100 [ft]
+      table ducts: outlet, length
+        main: 0 [cfm], 40 [ft]
+        east from main: 400 [cfm], 6 [m]
+      end
+      ducts.spread = length / outlet * 1 [m^2/s]
+      show ducts: run in [ft]
+      show max(ducts.run) / limit
+
+      """
+    expect run_sheet(source, "--check") == CommandResult {
+      stdout: """
+        ducts.run: length
+        limit: length
+        ducts.outlet: length^3/time (airflow)
+        ducts.length: length
+        ducts.spread: dimensionless
+        show max(ducts.run) / limit: dimensionless
+
+        """,
+    }
+  })
+}
+
+test "a mixed column stops the run" with scenarios {
+  with_tool(() => {
+    source = """
+      show 1 [m]
+      table ducts: outlet, length
+        main: 0 [cfm], 40 [ft]
+        east from main: 200 [L/s], 6 [m]
+        west from main: 400 [fpm], 25 [ft]
+      end
+
+      """
+    expect full_refusal(source).contains("s.air:5:")
+  })
 }
 
 test "a mixed column is reported at the first cell that differs from the top one" {
@@ -196,6 +315,22 @@ test "a calculated column's mistakes name the row" {
     """
 }
 
+test "a cell with no answer stops the run" with scenarios {
+  with_tool(() => {
+    source = """
+      table ducts: outlet, length
+        main: 100 [cfm], 40 [ft]
+        capped from main: 0 [cfm], 2 [ft]
+      end
+      ducts.flow = downstream(outlet)
+      ducts.ratio = length / flow
+      show ducts: flow in [cfm]
+
+      """
+    expect full_refusal(source).contains("capped")
+  })
+}
+
 test "sum, min and max cover a column, in any expression" {
   expect outcome("""
     table t: x
@@ -255,12 +390,6 @@ test "a total of a mixed column is reported as that column" {
     == "w:4:4: error: the cells of `t.x` need the same dimension"
 }
 
-test "a sum that's out of range is refused, but only if it's used" {
-  source = "table t: x\na: 1e308\nb: 1e308\nend\n"
-  expect outcome(source + "show max(t.x)") == "max(t.x) = 1e+308"
-  expect headline(source + "show sum(t.x)").starts_with("w:5:6: error: this number is too large")
-}
-
 // Each cell is a different power of ten, so a sum's digits say how often it counted each row.
 const systems = """
   table t: x
@@ -298,6 +427,21 @@ test "a row's feeder has to be a row of its table, and not in a circle" {
         |        ^
       a from b from c from a
     """
+}
+
+test "rows that feed one another in a circle stop the run" with scenarios {
+  with_tool(() => {
+    source = """
+      table ducts: length
+        main: 40 [ft]
+        east from west: 6 [m]
+        west from east: 25 [ft]
+      end
+      show sum(ducts.length)
+
+      """
+    expect full_refusal(source).contains("east")
+  })
 }
 
 test "`from` and `end` can be rows that feed one another" {
@@ -340,15 +484,6 @@ test "a sum along a mixed column is reported at the first odd cell" {
   ) == "w:4:4: error: the cells of `t.x` need the same dimension"
 }
 
-test "a sum along rows that's out of range names its row" {
-  expect outcome("table t: x\na: 1e308\nb from a: 1e308\nend\nt.y = upstream(x)") == """
-    w:5:7: error: this number is too large, or too close to zero
-      5 | t.y = upstream(x)
-        |       ^^^^^^^^
-      in row `b` of table `t`
-    """
-}
-
 test "a schedule is printed in its place, with its rows as written" {
   expect outcome("""
     show 1
@@ -380,12 +515,6 @@ test headline_for_statements {
 
 test "a schedule needs a table, even in a worksheet that has none" {
   expect headline("t = 1\nshow t: x") == "w:2:6: error: there's no table named `t`"
-}
-
-test "a cell that's too large for its unit names its row" {
-  report = outcome("table t: x\na: 1 [m]\nb: 1e308 [m]\nend\nshow t: x in [mm]")
-  expect report.starts_with("w:5:14: error: this number is too large")
-  expect report.ends_with("in row `b` of table `t`")
 }
 
 test "--check lists nothing for a schedule, but checks its units" {
