@@ -1,4 +1,4 @@
-import ./helpers { headline }
+import ./helpers { headline, outcome }
 import ./parser
 
 // Returns the dimension of each result, or else the report.
@@ -47,6 +47,11 @@ test "only a plain number can have an exponent that isn't an exact fraction" {
   expect verdict("show 2^{exponent}") == "dimensionless"
   expect headline("show (2 [m])^{exponent}")
     .starts_with("w:1:13: error: `^` needs a dimensionless base")
+}
+
+test "a ratio of values that have dimensions isn't an exact exponent" {
+  expect outcome("cp = 1005 [J/kg/K]\ncv = 718 [J/kg/K]\nshow (1 [L])^(cp/cv)")
+    .starts_with("w:3:13: error: `^` needs a dimensionless base")
 }
 
 test "an exponent stops being exact once a part of it is longer than 1,000 bits" {
@@ -180,6 +185,10 @@ test "a formula that some arguments suit is accepted" {
     show f(1 [m], 3, 2)
     """)
     == "length^3"
+}
+
+test "an unused formula that can't be checked in full is accepted" {
+  expect outcome("f(n) = (1 [m])^n + 1 [s]\nshow 1") == "1 = 1"
 }
 
 test "two calls that pass different unknown exponents needn't have the same dimension" {

@@ -1,4 +1,5 @@
 import server/scenarios { CommandResult }
+import ./helpers { outcome }
 import ./main { refusal, run_sheet, with_tool }
 
 fn postfix(body: [Step]) -> Text {
@@ -137,6 +138,16 @@ test "a unit goes below the line just if the factor above has a name or a unit" 
 test "a unit after a power of ten isn't taken into the exponent" {
   expect syntax_mistake("humidity = 2 * 10^1 [g/kg]")
     == "^: it's unclear whether the unit belongs to this exponent or the whole value"
+}
+
+test "a unit at the end of a number that's written with an operator is that whole number's" {
+  (first, second) = (each("3", "-3", "5 * 3"), each("2", "-2", "--2"))
+  (operator, unit) = (each("*", "/", "^", "^1^"), each("[g/kg]", "[in]"))
+  number = "{first}{operator}{second}"
+  found = outcome("a = {number} {unit}\nshow a")
+  if operator == "*" or not found.contains("error: it's unclear whether the unit") {
+    expect found == outcome("a = ({number}) * 1 {unit}\nshow a")
+  }
 }
 
 test "mistakes in an expression" {

@@ -1,3 +1,4 @@
+import ./helpers { outcome }
 import ./numbers
 
 // Returns the unit's size and dimension, after the declarations.
@@ -103,6 +104,10 @@ test "units combine" {
   expect meaning("[in/ft]") == "0.08333333"
 }
 
+test "a number after a `/` goes with the unit that follows it" {
+  expect outcome("show 1 [3/4 in] in [1/in]") == "1 [3/4 in] = 0.75 [1/in]"
+}
+
 test "a worksheet declares units, and base dimensions" {
   expect meaning("[ton]", "unit ton = 12000 [Btu/h]") == "3516.853 W"
   expect meaning("[L/s/pair]", "unit person\nunit pair = 2 [person]") == "0.0005 m^3/(s*person)"
@@ -118,6 +123,20 @@ test "mistakes in a unit" {
   expect unit_mistake("[0 m]") == "a unit's size can't be zero"
   expect unit_mistake("[{"(".repeat(300)}m{")".repeat(300)}]")
     == "this is nested more than 200 levels deep"
+}
+
+test "Celsius and Fahrenheit are refused as units" {
+  expect outcome("show 20 [{each("degC", "degF")}]").contains("error: there's no unit named")
+}
+
+test "the README's formulas for thermometer readings" {
+  expect outcome("""
+    celsius(reading) = (reading + 273.15) * 1 [K]
+    fahrenheit(reading) = (reading + 459.67) * 1 [degR]
+    show celsius(20)
+    show fahrenheit(-40) - celsius(-40)
+    """)
+    == "celsius(20) = 293.15 [K]\nfahrenheit(-40) - celsius(-40) = 0 [K]"
 }
 
 test "a fractional power needs a size that can be split into primes" {
