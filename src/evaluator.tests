@@ -11,6 +11,28 @@ test "a duct is sized in mixed units" {
     == "d = 381.635 [mm] = 15.025 [in]\nround_up(d, 2 [in]) = 16 [in]"
 }
 
+test "units of your own and a general formula work together" {
+  expect outcome("""
+    unit person
+    unit ton = 12000 [Btu/h]
+    mean(a, b) = (a + b) / 2
+    show 40 [person] * 10 [L/s/person] in [m^3/h]
+    show 30 [m^2] / 4 [person]
+    show 2 [ton] in [kW]
+    show mean(1 [ft], 6 [in]) in [mm], [in]
+    show mean(100 [Pa], 0.3 [kPa])
+    show 6 [cfm/inH2O^0.5] * sqrt(4 [inH2O]) in [cfm]
+    """)
+    == """
+      40 [person] * 10 [L/s/person] = 1440 [m^3/h]
+      30 [m^2] / 4 [person] = 7.5 [m^2/person]
+      2 [ton] = 7.03371 [kW]
+      mean(1 [ft], 6 [in]) = 228.6 [mm] = 9 [in]
+      mean(100 [Pa], 0.3 [kPa]) = 200 [Pa]
+      6 [cfm/inH2O^0.5] * sqrt(4 [inH2O]) = 12 [cfm]
+      """
+}
+
 test "a result with no unit named is in SI" {
   expect outcome("show 1 [inH2O]\nshow sqrt(4 [cm])\nshow 1 [ft] / 1 [in]")
     == "1 [inH2O] = 249.089 [Pa]\nsqrt(4 [cm]) = 0.2 [m^(1/2)]\n1 [ft] / 1 [in] = 12"

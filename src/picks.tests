@@ -24,6 +24,33 @@ test "pick works in any expression, on written and calculated columns" {
   expect outcome("show v\n{statements}\n{stock}") == "v = 0.25 [m]"
 }
 
+test "a need may use totals, and a schedule may list what was picked" {
+  expect outcome("""
+    table stock: d, weight
+      wide: 315 [mm], 4.8 [kg/m]
+      light: 254 [mm], 3.2 [kg/m]
+      heavy: 10 [in], 5 [kg/m]
+      narrow: 200 [mm], 2.6 [kg/m]
+    end
+    table ducts: step
+      main: 100 [mm]
+      east from main: 120 [mm]
+      lab from east: 60 [mm]
+    end
+    ducts.weight = pick(upstream(step), stock.d, stock.weight)
+    ducts.d = pick(max(downstream(step), min(stock.d)), stock.d)
+    show ducts: d in [mm], weight, d
+    show pick(sum(ducts.step), stock.d) in [mm]
+    """)
+    == """
+      ducts  d [mm]  weight [kg/m]  d [m]
+      main      315            2.6  0.315
+      east      200              5    0.2
+      lab       200            4.8    0.2
+      pick(sum(ducts.step), stock.d) = 315 [mm]
+      """
+}
+
 test "if no row is big enough, the report points to that pick, with its row and its calls" {
   expect outcome("""
     {stock}v = pick(1 [mm], stock.d)
@@ -98,6 +125,15 @@ test "the need can't be a whole column" {
   expect headline_for_arguments(each("t.x, t.x", "u.x, t.x, t.x")).contains(".x` is a whole column")
 }
 
+test "`pick` is an undefined name if there's no table, or if it has no arguments" {
+  expect headline("show pick(1, 2)") == "w:1:6: error: `pick` isn't defined"
+  expect headline(stock + "show pick") == "w:6:6: error: `pick` isn't defined"
+}
+
+test "a wrong pick is reported ahead of an undefined name" {
+  expect headline(stock + "v = nothing\nshow pick(1, 2)").starts_with("w:7:6: error: `pick` takes")
+}
+
 test "a worksheet's own `pick` wins, wherever it's defined" {
   expect outcome(stock + "show pick(1, 2)\npick(a, b) = a + b") == "pick(1, 2) = 3"
   expect outcome(stock + "show f(pick)\npick = 2\nf(pick) = 3 * pick") == "f(pick) = 6"
@@ -123,6 +159,11 @@ test "a pick depends on every cell of both its columns" {
     .starts_with("w:4:7: error: `t.b.y` depends on itself")
   expect headline("v = {use}\ntable t: x, y\na: 1, 1\nb: 2, 2 [m]\nend")
     == "w:4:7: error: the cells of `t.y` need the same dimension"
+}
+
+test "a cycle through a pick is spelled out with that word" {
+  expect outcome("table stock: d\n  small: 200 [mm]\n  large: 2 * pick(1 [mm], stock.d)\nend\n")
+    .ends_with("stock.large.d -> pick(stock.d) -> stock.large.d")
 }
 
 test "a need in any unit gets the first size that's big enough" {

@@ -2,7 +2,7 @@
 // there.
 import server/scenarios { CommandResult }
 import ./helpers { headline, outcome }
-import ./main { refusal, run_sheet, with_tool }
+import ./main { full_refusal, refusal, run_sheet, with_tool }
 
 test "a term that dies away becomes 0, and the run goes on" with scenarios {
   with_tool(() => {
@@ -89,9 +89,29 @@ test "a cell that's too large for its unit names its row" {
   expect report.ends_with("in row `b` of table `t`")
 }
 
+test "a cell that's too small for its unit names its row, and no schedule is printed"
+    with scenarios {
+  with_tool(() => {
+    source = """
+      table gaps: width
+        wide: 1 [m]
+        hair: 1e-307 [m]
+      end
+      show gaps: width
+      show gaps: width in [km]
+      """
+    expect full_refusal(source).contains("in row `hair` of table `gaps`")
+  })
+}
+
+test "each `show` line is converted to its unit before the next is calculated" {
+  expect headline("show 1e308 [m] in [mm]\nshow 1 / 0").starts_with("w:1:19: error: this number")
+}
+
 test "everything else that's out of range is refused" with scenarios {
   with_tool(() => {
     error = "error: this number is too large, or too close to zero"
+    expect refusal("show 1e200 * 1e200") == "s.air:1:12: {error}"
     expect refusal("show exp(960)") == "s.air:1:6: {error}"
     expect refusal("show 0.5^-2000") == "s.air:1:9: {error}"
     expect refusal("show 400 + 1e-400") == "s.air:1:12: {error}"

@@ -259,6 +259,12 @@ test "a mixed column is reported ahead of what it spoils" {
     .ends_with("error: the cells of `t.x` need the same dimension")
 }
 
+test "a mixed column is reported ahead of an earlier mismatch that has nothing to do with it" {
+  expect headline(
+    "bad = 1 [m] + 1 [s]\ntable ducts: length\n  main: 40 [ft]\n  east: 6 [Pa]\nend\n"
+  ) == "w:4:9: error: the cells of `ducts.length` need the same dimension"
+}
+
 test "with no mixed column, the first mismatch is reported" {
   expect headline("v = 1 + 1 [m]\ntable t: x\na: v\nb: 1 - 1 [s]\nc: 1\nend")
     .starts_with("w:1:7: error: `+`")

@@ -1,3 +1,4 @@
+import ./helpers { listing }
 import ./parser
 
 test "each formula gets its most general dimensions" {
@@ -18,4 +19,23 @@ test "each formula gets its most general dimensions" {
     show side(1 [cfm], v): length
 
     """
+}
+
+test "a parameter doesn't hide a table, and a total settles its dimension" {
+  expect listing("""
+    area(flow, speed) = flow / speed
+    mean(a, b) = (a + b) / 2
+    table ducts: length
+      main: 40 [ft]
+    end
+    spare(ducts) = max(ducts.length) - ducts
+    show spare(1 [m]) / 0
+    """)
+    == """
+      area(flow, speed): dim(flow)/dim(speed)
+      mean(a, b: dim(a)): dim(a)
+      ducts.length: length
+      spare(ducts: length): length
+      show spare(1 [m]) / 0: length
+      """
 }
