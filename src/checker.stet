@@ -170,6 +170,7 @@ fn Walk.take_step(edit self, step: Step, operands: [Fact], arguments: [Fact]) ->
     }
     :apply(operation) => inference.infer(edit @unknowns, operation, step.at, operands)
     :pick(_, _) => inference.infer_pick(edit @unknowns, step.at, operands)
+    :reference(_) => panic("names.resolve leaves no reference")
   }
 }
 

@@ -99,6 +99,7 @@ spec fn step_measure(
     :parameter(index) => arguments.get(index) else fail :malformed
     :apply(operation) => measure_of(operation, operands) else fail :mismatch([step.at])
     :pick(_, _) => pick_measure(operands) else fail :mismatch([step.at])
+    :reference(_) => fail :malformed
     :call(name, _) => {
       definition = view.sheet.definitions.get(name) else fail :malformed
       if depth <= 0 { fail :too_deep }

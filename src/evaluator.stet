@@ -52,6 +52,7 @@ fn Calculation.follow(edit self, body: [Step], arguments: [Ratio]) -> Ratio {
       }
       :pick(compared, wanted) => @pick(operands[0], compared, wanted)
         else fail shortfall(step.at, compared, operands[0], operands[1])
+      :reference(_) => panic("a checked worksheet has no reference")
     }
 
     proof value_rules.next_step_gives(worksheet, body, done, arguments, stack, operands, value)

@@ -1,14 +1,14 @@
 // Checks that each name refers to a definition, and puts the definitions in an order that works.
 import graph
 import ./problem { Problem }
-import ./sheet { Definition, Sheet, Step, column_name, match_arguments }
+import ./sheet { Definition, Reference, Sheet, Step, match_arguments }
 
 // Formulas may call one another this deep, which keeps the checker and the evaluator within the
 // stack.
 const max_call_depth = 1000
 
 // Says what's wrong with a name that has no definition.
-pub fn why_undefined(sheet: Sheet, name: Str) -> Text {
+fn why_undefined(sheet: Sheet, name: Str) -> Text {
   if name == "sum" and not sheet.tables.is_empty() {
     return "`sum` takes one whole column, as in `sum(TABLE.COLUMN)`"
   }
@@ -17,26 +17,38 @@ pub fn why_undefined(sheet: Sheet, name: Str) -> Text {
     return "`{name}` is only for a calculated column, and takes the name of a column of its table"
   }
 
-  (first, rest) = name.cut('.')
-  found = sheet.tables.get(first) else {
-    return if rest is none { "`{name}` isn't defined" } else { "there's no table named `{first}`" }
-  }
-
-  advice = "Write `{first}.ROW.COLUMN` for one cell"
-  (second, third) = (rest else return "`{name}` is a table. {advice}").cut('.')
-  if third is some(column) {
-    missing = if found.rows.has(second) { "column `{column}`" } else { "row `{second}`" }
-    "table `{first}` has no {missing}"
-  } else if sheet.columns.has(column_name(first, second)) {
-    takers = "the built-in `sum`, `min` and `max` take, and `pick` after its need"
-    "`{name}` is a whole column, which only {takers}. {advice}"
+  if sheet.tables.has(name) {
+    "`{name}` is a table. {cell_advice(name)}"
   } else {
-    "table `{first}` has no column `{second}`"
+    "`{name}` isn't defined"
   }
 }
 
+// Says what's wrong with a reference that has no value.
+pub fn why_unresolved(sheet: Sheet, reference: Reference) -> Text {
+  table_name = reference.table_name
+  found = sheet.tables.get(table_name) else return "there's no table named `{table_name}`"
+  if reference.extent is :row(row) and not found.rows.has(row) {
+    return "table `{table_name}` has no row `{row}`"
+  }
+
+  column = reference.column_name()
+  if not sheet.columns.has(column) {
+    return "table `{table_name}` has no column `{reference.column}`"
+  }
+
+  takers = "the built-in `sum`, `min` and `max` take, and `pick` after its need"
+  "`{column}` is a whole column, which only {takers}. {cell_advice(table_name)}"
+}
+
+fn cell_advice(table_name: Str) -> Text { "Write `{table_name}.ROW.COLUMN` for one cell" }
+
 fn check_uses(sheet: Sheet, body: [Step]) {
   for step in body {
+    if step.action is :reference(reference) {
+      fail Problem(step.at, why_unresolved(sheet, reference))
+    }
+
     :call(name, count) = step.action else continue
     definition = sheet.definitions.get(name) else fail Problem(step.at, why_undefined(sheet, name))
     match_arguments(name, step.at, definition.parameters.size, count)

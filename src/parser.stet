@@ -16,7 +16,9 @@ import ./numbers
 import ./operations { Operation }
 import ./problem { Problem, Span }
 import ./ratio { Ratio }
-import ./sheet { Definition, Feeder, Literal, Request, Schedule, Sheet, Step, Table, Target }
+import ./sheet {
+  Definition, Feeder, Literal, Reference, Request, Schedule, Sheet, Step, Table, Target,
+}
 import ./stream { Stream }
 import ./tables { Calculated }
 import ./tokens { Token }
@@ -183,7 +185,7 @@ fn Parser.read_operand(edit self) {
   if @input.peek().kind == :number {
     @read_literal()
   } else if @input.peek().kind == :name and not is_keyword(@input.peek().text) {
-    if @is_at_dotted_name() { @read_dotted_use() } else { @read_use(@input.next()) }
+    if @is_at_dotted_name() { @read_reference() } else { @read_use(@input.next()) }
   } else if @input.eat("(") {
     @read_sum()
     @input.consume(")")

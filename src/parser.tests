@@ -10,6 +10,7 @@ fn postfix(body: [Step]) -> Text {
       :call(name, count) => "{name}/{count}"
       :apply(operation) => Text(operation.name)
       :pick(compared, wanted) => "pick({compared}, {wanted})"
+      :reference(reference) => "{reference.column_name()}:{reference.extent}"
     })
     .join(" ")
 }
@@ -34,6 +35,10 @@ test "precedence and grouping" {
 test "a literal is converted to SI, and units have names of their own" {
   expect steps_of("250 [mm] / s") == "1/4m s/0 divide"
   expect steps_of("x^2 / 2 [m] / 4 [s]") == "#0 2 power 2m divide 4s divide"
+}
+
+test "a reference says whether it's to a column or a cell" {
+  expect steps_of("t.x + t.a.x") == `t.x:whole_column t.x:row("a") add`
 }
 
 test "a request keeps its wording" {

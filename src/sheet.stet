@@ -8,6 +8,14 @@ import ./units { Unit }
 // A number and its unit, converted to SI. Nothing after the parser knows which unit it had.
 pub data Literal { value: Ratio, dimension: Dimension, is_exact: Bool }
 
+// Which of a column's cells are meant.
+pub type Extent = whole_column | row(Text)
+
+// A column such as `ducts.flow`, or a cell such as `ducts.east.flow`. It may not exist.
+pub data Reference { table_name: Text, column: Text, extent: Extent }
+
+pub fn Reference.column_name(self) -> Text { column_name(@table_name, @column) }
+
 pub type Action =
   | literal(Literal)
   | parameter(index: Size)
@@ -16,6 +24,8 @@ pub type Action =
   // Its operands are the need and then the largest cell of each of these two columns, which may be
   // the same one. Those give it the columns' dimensions, and make it depend on all their cells.
   | pick(compared: Text, wanted: Text)
+  // tables.stet turns these into calls and picks, and names.stet refuses any that are left.
+  | reference(Reference)
 
 // An expression is a list of steps in postfix order. Each takes its operands from the top of a
 // stack and leaves its result there, so even a very long sum needs no recursion.
@@ -23,10 +33,18 @@ pub data Step { action: Action, at: Span }
 
 pub fn Step.operand_count(self) -> Size {
   match @action {
-    :literal(_) | :parameter(_) => 0
+    :literal(_) | :parameter(_) | :reference(_) => 0
     :call(_, argument_count) => argument_count
     :apply(operation) => operation.operand_count
     :pick(_, _) => 3
+  }
+}
+
+pub fn Step.whole_column(self) -> read Reference? {
+  if @action is :reference(reference) and reference.extent is :whole_column {
+    reference
+  } else {
+    none
   }
 }
 
@@ -63,7 +81,8 @@ pub data Feeder { row: Text, at: Span }
 // The rows are in the order that they're written in, and `feeders` has those with a `from`.
 pub data Table { rows: Set<Text> = Set(), feeders: Map<Text, Feeder> = Map() }
 
-// These are the names that a worksheet writes, so nothing else can have them.
+// These are the names that a worksheet writes, so nothing else can have them. They're for looking
+// things up and for reports, and are never taken apart.
 pub fn column_name(table_name: Str, column: Str) -> Text { "{table_name}.{column}" }
 pub fn cell_name(table_name: Str, row: Str, column: Str) -> Text { "{table_name}.{row}.{column}" }
 

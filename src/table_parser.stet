@@ -98,19 +98,22 @@ fn Parser.read_calculated_column(edit self) {
 }
 
 // Reads a column such as `ducts.flow`, or a cell such as `ducts.east.flow`.
-fn Parser.read_dotted_use(edit self) {
+fn Parser.read_reference(edit self) {
   first = @input.position
-  var parts: List<Text> = [@input.next().text]
-  while parts.size < 3 and @input.eat(".") {
-    parts.push(@input.name("the name of a row or a column").text)
+  table_name = @input.next().text
+  @input.consume(".")
+  what = "the name of a row or a column"
+  second = @input.name(what).text
+  reference = if @input.eat(".") {
+    Reference { table_name, column: @input.name(what).text, extent: :row(second) }
+  } else {
+    Reference { table_name, column: second, extent: :whole_column }
   }
 
-  @steps.push(Step { action: :call(parts.join("."), 0), at: @input.span_since(first) })
+  @steps.push(Step { action: :reference(reference), at: @input.span_since(first) })
 }
 
-fn Parser.has_just_read_column(self) -> Bool {
-  @steps.last()?.action is some(:call(name, 0)) and name.count(".") == 1
-}
+fn Parser.has_just_read_column(self) -> Bool { @steps.last()?.whole_column() is not none }
 
 fn Parser.is_at_schedule(self) -> Bool {
   @input.peek().kind == :name and @input.ahead(1).text == ":"
@@ -123,7 +126,8 @@ fn Parser.read_schedule(edit self) {
   loop {
     column = @input.name("the name of a column")
     targets: List<Target> = if @input.eat("in") { [@read_target()] } else { [] }
-    use = Step { action: :call(sheet.column_name(name.text, column.text), 0), at: column.at }
+    reference = Reference { table_name: name.text, column: column.text, extent: :whole_column }
+    use = Step { action: :reference(reference), at: column.at }
     requests.push(@sheet.requests.size)
     @sheet.requests.push(Request { label: column.text, body: [use], targets })
     if not @input.eat(",") { break }

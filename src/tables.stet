@@ -1,10 +1,10 @@
 // Writes out what a worksheet says about whole columns as named values: one for each cell, and one
 // for each total. So the checker and the evaluator treat them as if they'd been written by hand.
 import ./feeds { Direction }
-import ./names { why_undefined }
+import ./names { why_unresolved }
 import ./operations { Operation }
 import ./problem { Problem, Span }
-import ./sheet { Definition, Sheet, Step, cell_name, column_name }
+import ./sheet { Definition, Reference, Sheet, Step, cell_name, column_name }
 
 // A statement such as `ducts.flow = …`. `at` is the part before the `=`.
 pub data Calculated { table_name: Text, column: Text, at: Span, body: List<Step> }
@@ -79,32 +79,37 @@ fn row_total(edit sheet: Sheet, function: Str, place: Place, column: Str, at: Sp
 }
 
 // Returns none unless `function(operand)` is a total. The worksheet's own definitions win.
-fn total(edit sheet: Sheet, function: Str, operand: Str, place: Place?, at: Span) -> Text? {
+fn total(edit sheet: Sheet, function: Str, operand: Step, place: Place?, at: Span) -> Text? {
   if sheet.definitions.has(function) { return none }
-  if covering(function) is some(operation) and sheet.columns.has(operand) {
-    return column_total(edit sheet, function, operation, operand, at)
+  if operand.action is :call(column, 0) {
+    return row_total(edit sheet, function, try place, column, at)
   }
 
-  row_total(edit sheet, function, try place, operand, at)
+  column = (try operand.whole_column()).column_name()
+  if not sheet.columns.has(column) { return none }
+  column_total(edit sheet, function, try covering(function), column, at)
 }
 
 const pick_usage =
   "`pick` takes a need and then one or two whole columns, as in `pick(NEED, TABLE.COLUMN)`"
 
 // Returns the column that an argument of the `pick` at `at` names.
-fn picked_column(sheet: Sheet, argument: Step, at: Span) -> Text {
-  :call(name, 0) = argument.action else fail Problem(at, pick_usage)
-  if name.count(".") != 1 { fail Problem(at, pick_usage) }
-  if not sheet.columns.has(name) { fail Problem(argument.at, why_undefined(sheet, name)) }
-  name
+fn picked_column(sheet: Sheet, argument: Step, at: Span) -> Reference {
+  reference = argument.whole_column() else fail Problem(at, pick_usage)
+  if not sheet.columns.has(reference.column_name()) {
+    fail Problem(argument.at, why_unresolved(sheet, reference))
+  }
+
+  reference
 }
 
 // Returns the steps of a `pick` that follow its need. `arguments` should have one for each column.
 fn pick_steps(edit sheet: Sheet, arguments: [Step], at: Span) -> List<Step> {
   if arguments.size is not 1 | 2 { fail Problem(at, pick_usage) }
   columns = arguments.map(argument => picked_column(sheet, argument, at))
-  (compared, wanted) = (columns[0], columns[columns.size - 1])
-  if compared.cut('.').0 != wanted.cut('.').0 {
+  (first, last) = (columns[0], columns[columns.size - 1])
+  (compared, wanted) = (first.column_name(), last.column_name())
+  if first.table_name != last.table_name {
     fail Problem(at, "`pick` needs two columns of one table, but has `{compared}` and `{wanted}`")
   }
 
@@ -124,9 +129,11 @@ fn resolved(edit sheet: Sheet, body: [Step], place: Place?) -> List<Step> {
         and place is some(here)
         and sheet.columns.has(column_name(here.table_name, name)) {
       steps.push(use_of(cell_name(here.table_name, here.row, name), step.at))
+    } else if step.action is :reference(Reference { table_name, column, extent: :row(row) })
+        and sheet.definitions.has(cell_name(table_name, row, column)) {
+      steps.push(use_of(cell_name(table_name, row, column), step.at))
     } else if step.action is :call(function, 1)
-        and body[i - 1].action is :call(operand, 0)
-        and total(edit sheet, function, operand, place, step.at) is some(name) {
+        and total(edit sheet, function, body[i - 1], place, step.at) is some(name) {
       steps[steps.size - 1] = use_of(name, step.at)
     } else if step.action is :call("pick", count)
         and count > 0

@@ -29,6 +29,7 @@ spec fn step_value(
     :literal(literal) => literal.value
     :parameter(index) => arguments.get(index) else fail :no_answer
     :apply(operation) => answer(operation, operands) else fail :no_answer
+    :reference(_) => fail :no_answer
     :call(name, _) => {
       definition = sheet.definitions.get(name) else fail :no_answer
       if depth <= 0 { fail :too_deep }

@@ -176,6 +176,7 @@ proof fn steps_are_right(
     :pick(_, _) => every base: Text {
       dimension_rules.pick_measure(measures(operands, base)) == fact.measure(base)
     }
+    :reference(_) => false
   }
 
   claim is_right_step(sheet, step, operands, arguments, fact)

@@ -30,6 +30,7 @@ pub proof fn next_step_gives(
     :apply(operation) => answer(operation, operands) == value
     :call(name, _) => call_has_value(sheet, name, operands, value)
     :pick(compared, wanted) => pick_gives(sheet, operands[0], compared, wanted, value)
+    :reference(_) => false
   }
 
   claim steps_give(sheet, body[..done + 1], arguments, rest + [value])
