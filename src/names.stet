@@ -1,5 +1,6 @@
 // Checks that each name refers to a definition, and puts the definitions in an order that works.
 import graph
+import ./column_functions { whole_column_takers }
 import ./problem { Problem }
 import ./sheet { Definition, Reference, Sheet, Step, match_arguments }
 
@@ -9,12 +10,9 @@ const max_call_depth = 1000
 
 // Says what's wrong with a name that has no definition.
 fn why_undefined(sheet: Sheet, name: Str) -> Text {
-  if name == "sum" and not sheet.tables.is_empty() {
-    return "`sum` takes one whole column, as in `sum(TABLE.COLUMN)`"
-  }
-
-  if name is "downstream" | "upstream" and not sheet.tables.is_empty() {
-    return "`{name}` is only for a calculated column, and takes the name of a column of its table"
+  // tables.stet has refused any wrong call of `pick`, so here that's only a name with no arguments.
+  if column_functions.find(sheet, name) is some(function) and function is not :pick {
+    return function.usage()
   }
 
   if sheet.tables.has(name) {
@@ -37,8 +35,7 @@ pub fn why_unresolved(sheet: Sheet, reference: Reference) -> Text {
     return "table `{table_name}` has no column `{reference.column}`"
   }
 
-  takers = "the built-in `sum`, `min` and `max` take, and `pick` after its need"
-  "`{column}` is a whole column, which only {takers}. {cell_advice(table_name)}"
+  "`{column}` is a whole column, which only {whole_column_takers}. {cell_advice(table_name)}"
 }
 
 fn cell_advice(table_name: Str) -> Text { "Write `{table_name}.ROW.COLUMN` for one cell" }

@@ -11,6 +11,7 @@
 part table_parser
 
 import math
+import ./column_functions { ColumnFunction }
 import ./dimension
 import ./numbers
 import ./operations { Operation }
@@ -244,7 +245,7 @@ fn Parser.read_use(edit self, name: Token) {
   action: sheet.Action = if @parameters.find(name.text) is some(index) {
     sheet.match_arguments(name.text, name.at, 0, count)
     :parameter(index)
-  } else if name.text is "min" | "max" and count == 1 and @has_just_read_column() {
+  } else if @has_just_read_total(name.text, count) {
     :call(name.text, count)
   } else if operations.built_in(name.text) is some(operation) {
     sheet.match_arguments(name.text, name.at, operation.operand_count, count)

@@ -113,7 +113,12 @@ fn Parser.read_reference(edit self) {
   @steps.push(Step { action: :reference(reference), at: @input.span_since(first) })
 }
 
-fn Parser.has_just_read_column(self) -> Bool { @steps.last()?.whole_column() is not none }
+// Tells a total such as `max(ducts.run)` from the operation of the same name.
+fn Parser.has_just_read_total(self, function: Str, argument_count: Size) -> Bool {
+  argument_count == 1
+    and @steps.last()?.whole_column() is not none
+    and ColumnFunction.from_name(function)?.takes is some(:whole_column)
+}
 
 fn Parser.is_at_schedule(self) -> Bool {
   @input.peek().kind == :name and @input.ahead(1).text == ":"

@@ -1,6 +1,7 @@
 // Writes out what a worksheet says about whole columns as named values: one for each cell, and one
 // for each total. So the checker and the evaluator treat them as if they'd been written by hand.
-import ./feeds { Direction }
+import ./column_functions { ColumnFunction }
+import ./feeds
 import ./names { why_unresolved }
 import ./operations { Operation }
 import ./problem { Problem, Span }
@@ -12,15 +13,8 @@ pub data Calculated { table_name: Text, column: Text, at: Span, body: List<Step>
 // The row that a calculated cell is in.
 data Place { table_name: Text, row: Text }
 
-table covering(function: Str) -> Operation? {
-  "sum" => :add
-  "min" => :min
-  "max" => :max
-  else  => none
-}
-
 // No definition in a worksheet can have such a name.
-fn total_name(function: Str, operand: Str) -> Text { "{function}({operand})" }
+fn total_name(function: ColumnFunction, operand: Str) -> Text { "{function.name}({operand})" }
 
 fn use_of(name: Str, at: Span) -> Step { Step { action: :call(name, 0), at } }
 
@@ -37,16 +31,10 @@ fn combined(operation: Operation, names: [Text], at: Span) -> List<Step> {
 }
 
 // Returns the name of a value such as `sum(ducts.flow)`, which all its uses share.
-fn column_total(
-  edit sheet: Sheet,
-  function: Str,
-  operation: Operation,
-  column: Str,
-  at: Span,
-) -> Text {
+fn column_total(edit sheet: Sheet, function: ColumnFunction, column: Str, at: Span) -> Text {
   name = total_name(function, column)
   if not sheet.definitions.has(name) {
-    body = combined(operation, sheet.columns[column], at)
+    body = combined(function.operation, sheet.columns[column], at)
     sheet.definitions[name] = Definition { at, body, origin: :column_total }
   }
 
@@ -55,8 +43,14 @@ fn column_total(
 
 // Returns the name of a value such as `downstream(ducts.east.outlet)`. The first use defines one
 // for every row.
-fn row_total(edit sheet: Sheet, function: Str, place: Place, column: Str, at: Span) -> Text? {
-  direction = try Direction.from_name(function)
+fn row_total(
+  edit sheet: Sheet,
+  function: ColumnFunction,
+  place: Place,
+  column: Str,
+  at: Span,
+) -> Text? {
+  :own_column(direction) = function.takes else return none
   table_name = place.table_name
   if not sheet.columns.has(column_name(table_name, column)) { return none }
   name = total_name(function, cell_name(table_name, place.row, column))
@@ -70,7 +64,7 @@ fn row_total(edit sheet: Sheet, function: Str, place: Place, column: Str, at: Sp
     )
     sheet.definitions[total_name(function, cell)] = Definition {
       at,
-      body: combined(:add, others + [cell], at),
+      body: combined(function.operation, others + [cell], at),
       origin: :row_total(table_name, row),
     }
   }
@@ -78,24 +72,26 @@ fn row_total(edit sheet: Sheet, function: Str, place: Place, column: Str, at: Sp
   name
 }
 
-// Returns none unless `function(operand)` is a total. The worksheet's own definitions win.
-fn total(edit sheet: Sheet, function: Str, operand: Step, place: Place?, at: Span) -> Text? {
-  if sheet.definitions.has(function) { return none }
+// Returns none unless `function(operand)` is a total.
+fn total(
+  edit sheet: Sheet,
+  function: ColumnFunction,
+  operand: Step,
+  place: Place?,
+  at: Span,
+) -> Text? {
   if operand.action is :call(column, 0) {
     return row_total(edit sheet, function, try place, column, at)
   }
 
   column = (try operand.whole_column()).column_name()
-  if not sheet.columns.has(column) { return none }
-  column_total(edit sheet, function, try covering(function), column, at)
+  if function.takes is not :whole_column or not sheet.columns.has(column) { return none }
+  column_total(edit sheet, function, column, at)
 }
-
-const pick_usage =
-  "`pick` takes a need and then one or two whole columns, as in `pick(NEED, TABLE.COLUMN)`"
 
 // Returns the column that an argument of the `pick` at `at` names.
 fn picked_column(sheet: Sheet, argument: Step, at: Span) -> Reference {
-  reference = argument.whole_column() else fail Problem(at, pick_usage)
+  reference = argument.whole_column() else fail Problem(at, ColumnFunction.pick.usage())
   if not sheet.columns.has(reference.column_name()) {
     fail Problem(argument.at, why_unresolved(sheet, reference))
   }
@@ -105,7 +101,7 @@ fn picked_column(sheet: Sheet, argument: Step, at: Span) -> Reference {
 
 // Returns the steps of a `pick` that follow its need. `arguments` should have one for each column.
 fn pick_steps(edit sheet: Sheet, arguments: [Step], at: Span) -> List<Step> {
-  if arguments.size is not 1 | 2 { fail Problem(at, pick_usage) }
+  if arguments.size is not 1 | 2 { fail Problem(at, ColumnFunction.pick.usage()) }
   columns = arguments.map(argument => picked_column(sheet, argument, at))
   (first, last) = (columns[0], columns[columns.size - 1])
   (compared, wanted) = (first.column_name(), last.column_name())
@@ -113,9 +109,11 @@ fn pick_steps(edit sheet: Sheet, arguments: [Step], at: Span) -> List<Step> {
     fail Problem(at, "`pick` needs two columns of one table, but has `{compared}` and `{wanted}`")
   }
 
+  // These totals are named `pick(…)` and not `max(…)`, because the report of a cycle lists them,
+  // and should use the word that the worksheet did.
   [
-    use_of(column_total(edit sheet, "pick", :max, compared, at), at),
-    use_of(column_total(edit sheet, "pick", :max, wanted, at), at),
+    use_of(column_total(edit sheet, :pick, compared, at), at),
+    use_of(column_total(edit sheet, :pick, wanted, at), at),
     Step { action: :pick(compared, wanted), at },
   ]
 }
@@ -132,12 +130,13 @@ fn resolved(edit sheet: Sheet, body: [Step], place: Place?) -> List<Step> {
     } else if step.action is :reference(Reference { table_name, column, extent: :row(row) })
         and sheet.definitions.has(cell_name(table_name, row, column)) {
       steps.push(use_of(cell_name(table_name, row, column), step.at))
-    } else if step.action is :call(function, 1)
-        and total(edit sheet, function, body[i - 1], place, step.at) is some(name) {
-      steps[steps.size - 1] = use_of(name, step.at)
-    } else if step.action is :call("pick", count)
+    } else if step.action is :call(name, 1)
+        and column_functions.find(sheet, name) is some(function)
+        and total(edit sheet, function, body[i - 1], place, step.at) is some(found) {
+      steps[steps.size - 1] = use_of(found, step.at)
+    } else if step.action is :call(name, count)
         and count > 0
-        and not sheet.definitions.has("pick") {
+        and column_functions.find(sheet, name) is some(:pick) {
       after_need = body[..i].last_items(count - 1)
       steps.truncate(steps.size - after_need.size)
       steps.append(pick_steps(edit sheet, after_need, step.at))
@@ -187,7 +186,7 @@ pub fn write_out(edit sheet: Sheet, calculated: [Calculated]) {
   for name, found in sheet.tables { feeds.check(name, found) }
   places = add_cells(edit sheet, calculated)
   request_top_cells(edit sheet)
-  if sheet.tables.is_empty() { return }
+  if sheet.tables.is_empty() { return }  // This only saves time, as the rest would change nothing.
   for name in sheet.definitions.keys() {
     body = resolved(edit sheet, copy sheet.definitions[name].body, places.get(name))
     sheet.definitions[name].body = body
