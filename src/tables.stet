@@ -5,7 +5,7 @@ import ./feeds
 import ./names { why_unresolved }
 import ./operations { Operation }
 import ./problem { Problem, Span }
-import ./sheet { Definition, Reference, Sheet, Step, cell_name, column_name }
+import ./sheet { Action, Definition, Reference, Sheet, Step, cell_name, column_name }
 
 // A statement such as `ducts.flow = …`. `at` is the part before the `=`.
 pub data Calculated { table_name: Text, column: Text, at: Span, body: List<Step> }
@@ -118,31 +118,73 @@ fn pick_steps(edit sheet: Sheet, arguments: [Step], at: Span) -> List<Step> {
   ]
 }
 
+// Stands for the steps of an expression from `first` to `last`: a call, and its columns.
+data Replacement { first: Size, last: Size, steps: List<Step> }
+
+// The replacements are in order, and don't overlap.
+fn replaced(take body: List<Step>, take replacements: List<Replacement>) -> List<Step> {
+  if replacements.is_empty() { return body }
+  var steps = List<Step>(), done: Size = 0
+  for replacement in take replacements {
+    steps.extend(body[done..replacement.first])
+    done = replacement.last + 1
+    steps.append(replacement.steps)
+  }
+
+  steps.extend(body[done..])
+  steps
+}
+
+// Writes out each call of `pick`, or fails at the first that isn't given columns of one table.
+fn with_picks(edit sheet: Sheet, take body: List<Step>) -> List<Step> {
+  var picks = List<Replacement>()
+  for last, step in body {
+    :call(name, count) = step.action else continue
+    if count == 0 or column_functions.find(sheet, name) != :pick { continue }
+    first = last - (count - 1)
+    picks.push(Replacement {
+      first,
+      last,
+      steps: pick_steps(edit sheet, body[first..last], step.at),
+    })
+  }
+
+  replaced(body, picks)
+}
+
+// Turns each call such as `sum(ducts.flow)` or `upstream(length)` into a use of that total.
+fn with_totals(edit sheet: Sheet, take body: List<Step>, place: Place?) -> List<Step> {
+  var totals = List<Replacement>()
+  for last, step in body {
+    :call(name, 1) = step.action else continue
+    function = column_functions.find(sheet, name) else continue
+    found = total(edit sheet, function, body[last - 1], place, step.at) else continue
+    totals.push(Replacement { first: last - 1, last, steps: [use_of(found, step.at)] })
+  }
+
+  replaced(body, totals)
+}
+
+// Returns the name of the cell that's meant by `ducts.east.flow`, or by `flow` in a calculated
+// column.
+fn cell_meant(sheet: Sheet, action: Action, place: Place?) -> Text? {
+  name = match action {
+    :reference(Reference { table_name, column, extent: :row(row) }) =>
+      cell_name(table_name, row, column)
+    :call(column, 0) if place is some(here) => cell_name(here.table_name, here.row, column)
+    else => return none
+  }
+
+  if sheet.definitions.has(name) { name } else { none }
+}
+
 // `place` is none outside a calculated column. A name that this can't resolve is left as it is, for
-// names.stet to refuse.
-fn resolved(edit sheet: Sheet, body: [Step], place: Place?) -> List<Step> {
-  var steps = List<Step>()
-  for i, step in body {
-    if step.action is :call(name, 0)
-        and place is some(here)
-        and sheet.columns.has(column_name(here.table_name, name)) {
-      steps.push(use_of(cell_name(here.table_name, here.row, name), step.at))
-    } else if step.action is :reference(Reference { table_name, column, extent: :row(row) })
-        and sheet.definitions.has(cell_name(table_name, row, column)) {
-      steps.push(use_of(cell_name(table_name, row, column), step.at))
-    } else if step.action is :call(name, 1)
-        and column_functions.find(sheet, name) is some(function)
-        and total(edit sheet, function, body[i - 1], place, step.at) is some(found) {
-      steps[steps.size - 1] = use_of(found, step.at)
-    } else if step.action is :call(name, count)
-        and count > 0
-        and column_functions.find(sheet, name) is some(:pick) {
-      after_need = body[..i].last_items(count - 1)
-      steps.truncate(steps.size - after_need.size)
-      steps.append(pick_steps(edit sheet, after_need, step.at))
-    } else {
-      steps.push(step)
-    }
+// names.stet to refuse. Cells come last, since `length` is a whole column in `upstream(length)`.
+fn resolved(edit sheet: Sheet, take body: List<Step>, place: Place?) -> List<Step> {
+  var steps = with_picks(edit sheet, body)
+  steps = with_totals(edit sheet, steps, place)
+  for edit step in steps {
+    if cell_meant(sheet, step.action, place) is some(name) { step.action = :call(name, 0) }
   }
 
   steps
@@ -188,12 +230,14 @@ pub fn write_out(edit sheet: Sheet, calculated: [Calculated]) {
   request_top_cells(edit sheet)
   if sheet.tables.is_empty() { return }  // This only saves time, as the rest would change nothing.
   for name in sheet.definitions.keys() {
-    body = resolved(edit sheet, copy sheet.definitions[name].body, places.get(name))
+    written = replace(edit sheet.definitions[name].body, [])
+    body = resolved(edit sheet, written, places.get(name))
     sheet.definitions[name].body = body
   }
 
   for i in 0..sheet.requests.size {
-    body = resolved(edit sheet, copy sheet.requests[i].body, none)
+    written = replace(edit sheet.requests[i].body, [])
+    body = resolved(edit sheet, written, none)
     sheet.requests[i].body = body
   }
 
