@@ -5,7 +5,7 @@ import ./dimension { Dimension }
 import ./numbers { Digits }
 import ./problem { Call, Problem, Span }
 import ./ratio { Ratio }
-import ./sheet { Request, Schedule, Sheet, Step, Target, cell_name }
+import ./sheet { Request, Schedule, Sheet, Step, Target }
 import ./stock { Cell }
 import ./value_rules { call_has_value, has_value, steps_give }
 
@@ -159,14 +159,16 @@ fn schedule_text(
   digits: Digits,
 ) -> Text {
   sheet = checked.sheet
-  headings =
-    schedule.requests.map(i => column_heading(sheet.requests[i], checked.result_dimensions[i]))
+  headings = schedule.columns.map(column => {
+    column_heading(sheet.requests[column.request], checked.result_dimensions[column.request])
+  })
+
   var lines: List<List<Text>> = [[schedule.table_name] + headings]
-  for row in sheet.tables[schedule.table_name].rows {
+  for position, row in sheet.tables[schedule.table_name].rows.keys() {
     var line: List<Text> = [row]
-    for i in schedule.requests {
-      cell = cell_name(schedule.table_name, row, sheet.requests[i].label)
-      line.push(cell_text(sheet, cell, values[cell], sheet.requests[i], digits))
+    for column in schedule.columns {
+      cell = sheet.columns[column.name][position]
+      line.push(cell_text(sheet, cell, values[cell], sheet.requests[column.request], digits))
     }
 
     lines.push(line)

@@ -18,7 +18,8 @@ import ./operations { Operation }
 import ./problem { Problem, Span }
 import ./ratio { Ratio }
 import ./sheet {
-  Definition, Feeder, Literal, Reference, Request, Schedule, Sheet, Step, Table, Target,
+  Definition, Feeder, ListedColumn, Literal, Reference, Request, Schedule, Sheet, Step, Table,
+  Target,
 }
 import ./stream { Stream }
 import ./tables { Calculated }

@@ -8,8 +8,9 @@ import ./units { Unit }
 // A number and its unit, converted to SI. Nothing after the parser knows which unit it had.
 pub data Literal { value: Ratio, dimension: Dimension, is_exact: Bool }
 
-// Which of a column's cells are meant.
-pub type Extent = whole_column | row(Text)
+// Which of a column's cells are meant. Only a schedule refers to the top one without naming its
+// row.
+pub type Extent = whole_column | row(Text) | top_row
 
 // A column such as `ducts.flow`, or a cell such as `ducts.east.flow`. It may not exist.
 pub data Reference { table_name: Text, column: Text, extent: Extent }
@@ -89,12 +90,15 @@ pub fn cell_name(table_name: Str, row: Str, column: Str) -> Text { "{table_name}
 // A unit that a result is wanted in.
 pub data Target { unit: Unit, text: Text, at: Span }
 
-// An expression in a `show` line, and `label` is how it was written. A schedule has one of these
-// for each column that it lists, whose expression is that column's top cell.
+// An expression, and the units that it has to suit. `label` is only wording to print.
 pub data Request { label: Text, body: List<Step>, targets: List<Target> }
 
+// A column that a schedule lists, by its full name. A unit suits a whole column if it suits the top
+// cell, so that cell is the expression of its request.
+pub data ListedColumn { name: Text, request: Size }
+
 // A line such as `show ducts: flow, run`. `at` is the table's name.
-pub data Schedule { table_name: Text, at: Span, requests: List<Size> }
+pub data Schedule { table_name: Text, at: Span, columns: List<ListedColumn> }
 
 // A `show` line, with the positions of its requests in the sheet.
 pub type Show = single(request: Size) | schedule(Schedule)

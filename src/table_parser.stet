@@ -127,16 +127,17 @@ fn Parser.is_at_schedule(self) -> Bool {
 fn Parser.read_schedule(edit self) {
   name = @input.next()
   @input.consume(":")
-  var requests = List<Size>()
-  loop {
-    column = @input.name("the name of a column")
-    targets: List<Target> = if @input.eat("in") { [@read_target()] } else { [] }
-    reference = Reference { table_name: name.text, column: column.text, extent: :whole_column }
-    use = Step { action: :reference(reference), at: column.at }
-    requests.push(@sheet.requests.size)
-    @sheet.requests.push(Request { label: column.text, body: [use], targets })
-    if not @input.eat(",") { break }
-  }
+  var columns: List<ListedColumn> = [@read_listed_column(name.text)]
+  while @input.eat(",") { columns.push(@read_listed_column(name.text)) }
+  @sheet.shows.push(:schedule(Schedule { table_name: name.text, at: name.at, columns }))
+}
 
-  @sheet.shows.push(:schedule(Schedule { table_name: name.text, at: name.at, requests }))
+fn Parser.read_listed_column(edit self, table_name: Str) -> ListedColumn {
+  column = @input.name("the name of a column")
+  targets: List<Target> = if @input.eat("in") { [@read_target()] } else { [] }
+  top_cell = Reference { table_name, column: column.text, extent: :top_row }
+  listed = ListedColumn { name: top_cell.column_name(), request: @sheet.requests.size }
+  body: List<Step> = [Step { action: :reference(top_cell), at: column.at }]
+  @sheet.requests.push(Request { label: column.text, body, targets })
+  listed
 }

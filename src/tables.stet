@@ -165,12 +165,14 @@ fn with_totals(edit sheet: Sheet, take body: List<Step>, place: Place?) -> List<
   replaced(body, totals)
 }
 
-// Returns the name of the cell that's meant by `ducts.east.flow`, or by `flow` in a calculated
-// column.
+// Returns the name of the one cell that a step means, such as `ducts.east.flow`, or `flow` in a
+// calculated column.
 fn cell_meant(sheet: Sheet, action: Action, place: Place?) -> Text? {
   name = match action {
     :reference(Reference { table_name, column, extent: :row(row) }) =>
       cell_name(table_name, row, column)
+    :reference(reference) if reference.extent is :top_row =>
+      return sheet.columns.get(reference.column_name())?.first()
     :call(column, 0) if place is some(here) => cell_name(here.table_name, here.row, column)
     else => return none
   }
@@ -210,24 +212,13 @@ fn add_cells(edit sheet: Sheet, calculated: [Calculated]) -> Map<Text, Place> {
   places
 }
 
-// A unit suits a whole column if it suits the top cell, so that's what a schedule asks for.
-fn request_top_cells(edit sheet: Sheet) {
-  for show in sheet.shows {
-    :schedule(schedule) = show else continue
-    require_table(sheet, schedule.table_name, schedule.at)
-    for i in schedule.requests {
-      edit request = sheet.requests[i]
-      if sheet.columns.get(column_name(schedule.table_name, request.label)) is some(cells) {
-        request.body[0].action = :call(cells[0], 0)
-      }
-    }
-  }
-}
-
 pub fn write_out(edit sheet: Sheet, calculated: [Calculated]) {
   for name, found in sheet.tables { feeds.check(name, found) }
   places = add_cells(edit sheet, calculated)
-  request_top_cells(edit sheet)
+  for show in sheet.shows {
+    if show is :schedule(schedule) { require_table(sheet, schedule.table_name, schedule.at) }
+  }
+
   if sheet.tables.is_empty() { return }  // This only saves time, as the rest would change nothing.
   for name in sheet.definitions.keys() {
     written = replace(edit sheet.definitions[name].body, [])
