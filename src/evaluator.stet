@@ -1,11 +1,9 @@
 // Calculates a checked worksheet. Every value here is a number of SI units.
-import unicode
 import ./checker { Checked }
-import ./dimension { Dimension }
-import ./numbers { Digits }
+import ./numbers
 import ./problem { Call, Problem, Span }
 import ./ratio { Ratio }
-import ./sheet { Request, Schedule, Sheet, Step, Target }
+import ./sheet { Sheet, Step }
 import ./stock { Cell }
 import ./value_rules { call_has_value, has_value, steps_give }
 
@@ -17,7 +15,7 @@ type Calculation {
   finished_calls: Map<(Text, List<Ratio>), Ratio> = Map(),
 }
 
-spec fn are_right_values(sheet: Sheet, values: Map<Text, Ratio>) -> Bool {
+pub spec fn are_right_values(sheet: Sheet, values: Map<Text, Ratio>) -> Bool {
   every name, value in values { call_has_value(sheet, name, [], value) }
 }
 
@@ -122,110 +120,27 @@ fn call_text(name: Str, parameters: [Text], arguments: [Ratio]) -> Text {
   "{name}({given.join(", ")}), in SI units"
 }
 
-fn number_in(target: Target, value: Ratio, digits: Digits) -> Text {
-  number = target.unit.from_si(value) else fail Problem(target.at, numbers.out_of_range)
-  numbers.format(number, digits)
-}
-
-// Writes the value once for each unit that was asked for, or else in SI.
-fn result_text(request: Request, value: Ratio, measures: Dimension, digits: Digits) -> Text {
-  if request.targets.is_empty() {
-    number = numbers.format(value, digits)
-    return if dimension.standard_unit(measures) is some(unit) {
-      "{number} [{unit}]"
-    } else {
-      number
-    }
-  }
-
-  request.targets.map(target => "{number_in(target, value, digits)} {target.text}").join(" = ")
-}
-
-fn column_heading(request: Request, measures: Dimension) -> Text {
-  if request.targets.first() is some(target) { return "{request.label} {target.text}" }
-  unit = dimension.standard_unit(measures) else return request.label
-  "{request.label} [{unit}]"
-}
-
-fn cell_text(sheet: Sheet, cell: Text, value: Ratio, request: Request, digits: Digits) -> Text {
-  target = request.targets.first() else return numbers.format(value, digits)
-  number_in(target, value, digits) catch e { fail sheet.definitions[cell].locate(e) }
-}
-
-fn schedule_text(
-  checked: Checked,
-  values: Map<Text, Ratio>,
-  schedule: Schedule,
-  digits: Digits,
-) -> Text {
-  sheet = checked.sheet
-  headings = schedule.columns.map(column => {
-    column_heading(sheet.requests[column.request], checked.result_dimensions[column.request])
-  })
-
-  var lines: List<List<Text>> = [[schedule.table_name] + headings]
-  for position, row in sheet.tables[schedule.table_name].rows.keys() {
-    var line: List<Text> = [row]
-    for column in schedule.columns {
-      cell = sheet.columns[column.name][position]
-      line.push(cell_text(sheet, cell, values[cell], sheet.requests[column.request], digits))
-    }
-
-    lines.push(line)
-  }
-
-  unicode.format_table(
-    lines,
-    [unicode.Align.left] + List.filled(headings.size, unicode.Align.right),
-  )
-}
-
-// Returns what each `show` line asks for, or fails at the first calculation that has no answer.
-pub fn evaluate(checked: Checked, digits: Digits) -> Text {
-  // Each result is what its expression is worth, whatever was calculated before it.
-  claim before result_text(request, value, _, _) {
-    has_value(checked.sheet, request.body, [], value)
-  }
-
-  // And it's labeled with the dimension that the checker found for that line.
-  claim before result_text(request, _, measures, _) {
-    any i, found in checked.result_dimensions {
-      found == measures and checked.sheet.requests.get(i) == request
-    }
-  }
-
-  // The same goes for each cell of a schedule, and for each heading.
-  claim before cell_text(_, cell, value, _, _) { call_has_value(checked.sheet, cell, [], value) }
-  claim before column_heading(request, measures) {
-    any i, found in checked.result_dimensions {
-      found == measures and checked.sheet.requests.get(i) == request
-    }
-  }
+// Calculates every named value and cell, or fails at the first that has no answer.
+pub fn named_values(checked: Checked) -> Map<Text, Ratio> {
+  claim if succeeds { are_right_values(checked.sheet, result) }
 
   sheet = checked.sheet
   var values = Map<Text, Ratio>()
   for name in checked.order {
     definition = sheet.definitions[name]
     if not definition.parameters.is_empty() { continue }
-    var calculation = Calculation { sheet, values }
-    value = calculation.follow(definition.body, []) catch e { fail definition.locate(e) }
+    value = value_of(checked, values, definition.body) catch e { fail definition.locate(e) }
     values[name] = value
   }
 
-  var output = ""
-  for show in sheet.shows {
-    match show {
-      :single(i) => {
-        request = sheet.requests[i]
-        var calculation = Calculation { sheet, values }
-        value = calculation.follow(request.body, [])
-        output.add(
-          "{request.label} = {result_text(request, value, checked.result_dimensions[i], digits)}\n"
-        )
-      }
-      :schedule(schedule) => output.add(schedule_text(checked, values, schedule, digits))
-    }
-  }
+  values
+}
 
-  output
+// Calculates an expression that's outside any formula. `values` has the named values that it uses.
+pub fn value_of(checked: Checked, values: Map<Text, Ratio>, body: [Step]) -> Ratio {
+  proved require are_right_values(checked.sheet, values)
+  claim if succeeds { has_value(checked.sheet, body, [], result) }
+
+  var calculation = Calculation { sheet: checked.sheet, values }
+  calculation.follow(body, [])
 }

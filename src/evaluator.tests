@@ -33,11 +33,6 @@ test "units of your own and a general formula work together" {
       """
 }
 
-test "a result with no unit named is in SI" {
-  expect outcome("show 1 [inH2O]\nshow sqrt(4 [cm])\nshow 1 [ft] / 1 [in]")
-    == "1 [inH2O] = 249.089 [Pa]\nsqrt(4 [cm]) = 0.2 [m^(1/2)]\n1 [ft] / 1 [in] = 12"
-}
-
 test "mixing units leaves no rounding error" {
   expect outcome("a = 3 * 4 [in] - 1 [ft]\nshow a") == "a = 0 [m]"
   expect outcome("a = round_up(sqrt(1 [ft^2]), 1 [in])\nshow a in [in]") == "a = 12 [in]"

@@ -1,13 +1,13 @@
 // Runs a whole worksheet, for the tests of any module. main.tests has helpers that run the command.
 import ./checker
-import ./evaluator
 import ./numbers { Digits }
 import ./parser
+import ./results
 import ./summary
 
 // Returns what the worksheet prints, or fails with its first problem.
 pub fn output(source: Str, digits: Digits) -> Text {
-  evaluator.evaluate(checker.check(parser.parse(source)), digits)
+  results.list_results(checker.check(parser.parse(source)), digits)
 }
 
 // Returns the results, or else the report.

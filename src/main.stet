@@ -2,11 +2,11 @@
 import cli
 import io
 import ./checker
-import ./evaluator
 import ./numbers { Digits }
 import ./operations
 import ./parser
 import ./problem { Problem }
+import ./results
 import ./summary
 import ./tokens
 
@@ -28,13 +28,13 @@ data Options {
 Options is cli.Cli { file as "FILE" }
 
 // It can't print, so no result gets out ahead of a mistake that's found later.
-fn results(source: Str, options: Options) -> Text uses nothing {
+fn output_for(source: Str, options: Options) -> Text uses nothing {
   sheet = parser.parse(source)
   checked = checker.check(sheet)
   if options.check {
     summary.list_dimensions(checked)
   } else {
-    evaluator.evaluate(checked, options.digits)
+    results.list_results(checked, options.digits)
   }
 }
 
@@ -46,7 +46,7 @@ fn main() -> u8 {
 
   text = bytes.utf8() else return io.report(2, "airflow: {options.file} isn't UTF-8 text")
   source = tokens.with_lf_ends(text.trim_prefix("\u{feff}"))
-  output = results(source, options) catch problem {
+  output = output_for(source, options) catch problem {
     io.print_error(problem.report(options.file.text(), source))
     return 1
   }

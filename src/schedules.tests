@@ -490,27 +490,6 @@ test "a sum along a mixed column is reported at the first odd cell" {
   ) == "w:4:4: error: the cells of `t.x` need the same dimension"
 }
 
-test "a schedule is printed in its place, with its rows as written" {
-  expect outcome("""
-    show 1
-    show t: x in [mm], n, x, x in [ km ]
-    show 2
-    table t: n, x
-      trunk from Δ: -1234567, 1 [ft]
-      Δ: 0.5, 2 [m]
-      风量: 3, 0 [m]
-    end
-    """)
-    == """
-      1 = 1
-      t      x [mm]             n   x [m]   x [ km ]
-      trunk   304.8  -1.23457e+06  0.3048  0.0003048
-      Δ        2000           0.5       2      0.002
-      风量        0             3       0          0
-      2 = 2
-      """
-}
-
 test headline_for_statements {
   "show pipes: length"                         => "5:6: error: there's no table named `pipes`"
   "show ducts: length, width"                  => "5:21: error: table `ducts` has no column `width`"
