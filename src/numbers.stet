@@ -7,6 +7,11 @@ import ./ratio { Ratio }
 // A fraction whose parts are no longer than this is well inside a float's range.
 pub const max_exact_bits = 1000
 
+// A number that isn't zero has to be within a float's range, about 2.2e-308 to 1.8e308 in size.
+// `Operation.calculate` rounds a result that's too close to zero to 0. All else outside is refused.
+pub type OutOfRange = too_large | too_close_to_zero
+
+// Users get one message for both ends.
 pub const out_of_range = "this number is too large, or too close to zero"
 
 pub type Digits = Int where 1 <= it <= 15
@@ -22,13 +27,23 @@ pub fn is_kept_exactly(number: Ratio) -> Bool {
   number.bit_length() <= max_exact_bits
 }
 
-// Returns the nearest float's value, or none outside a float's range.
-pub fn rounded(number: Ratio) -> Ratio? { Ratio.of_float(try number.to_float()) }
+pub fn is_in_range(number: Ratio) -> Bool {
+  is_kept_exactly(number) or number.to_float() is not none
+}
 
-// Returns the number as it's kept, or none if it's outside a float's range. The result depends
-// only on the value, and never on the units or the steps that it came from.
-pub fn kept(take number: Ratio) -> Ratio? {
-  claim if is_short(number.value()) { result == number }
+// Returns the nearest float's value, or fails with the end of the range that it's beyond.
+pub fn rounded(number: Ratio) -> Ratio {
+  if number.to_float() is some(float) { return Ratio.of_float(float) else panic("it's finite") }
+
+  // 1 is inside the range, so comparing with it tells the two ends apart.
+  if number.abs().is_less_than(Ratio(1)) { fail OutOfRange.too_close_to_zero }
+  fail OutOfRange.too_large
+}
+
+// Returns the number as it's kept, or fails if it's out of range. The result depends only on the
+// value, and never on the units or the steps that it came from.
+pub fn kept(take number: Ratio) -> Ratio {
+  claim if is_short(number.value()) { succeeds and result == number }
 
   if is_kept_exactly(number) { number } else { rounded(number) }
 }

@@ -15,7 +15,20 @@ test "a short fraction is kept exactly, and a long one is rounded" {
   expect kept(Ratio(1, 3)) == Ratio(1, 3)
   tiny = Ratio(3).pow(-700) else panic("3 isn't zero")
   expect kept(Ratio(1).plus(tiny)) == Ratio(1)
-  expect kept(tiny) is none
+  expect kept(tiny) fails :too_close_to_zero
+}
+
+test "a number that's out of range is refused with the end that it's beyond" {
+  sign = Ratio(each(1, -1))
+  for place in [-309, -307, 0, 308, 309] {
+    number = Ratio(10).pow(place)?.times(sign) else panic("10 isn't zero")
+    expect is_in_range(number) == (place.abs() < 309)
+    match place {
+      -309 => expect kept(number) fails :too_close_to_zero
+      309 => expect kept(number) fails :too_large
+      else => expect kept(number).to_float() == number.to_float()
+    }
+  }
 }
 
 test "printing" {

@@ -1,6 +1,6 @@
 // The operators and built-in functions: what each asks of dimensions, and what it calculates.
 import ./fractions { Fraction, whole }
-import ./numbers
+import ./numbers { OutOfRange }
 import ./ratio { Ratio }
 import ./reals
 
@@ -38,7 +38,7 @@ pub table Fault    | message: Str {
   negative_root    | "a negative number has no square root or fractional power"
   bad_logarithm    | "a logarithm needs a number above zero"
   bad_step         | "the step to round to has to be above zero"
-  out_of_range     | numbers.out_of_range
+  too_large        | numbers.out_of_range
 }
 
 pub fn built_in(name: Str) -> Operation? {
@@ -230,14 +230,6 @@ pub fn Operation.kept_exactly(self, operands: [Ratio]) -> Ratio? {
   if numbers.is_kept_exactly(number) { number } else { none }
 }
 
-// Rounds a result to the nearest float, or to 0 if it's too close to zero for a float's range.
-// Fails if it's too large, which none stands for too.
-fn in_range(number: Ratio?) -> Ratio {
-  some(found) = number else fail Fault.out_of_range
-  if numbers.rounded(found) is some(nearest) { return nearest }
-  if found.abs().is_less_than(Ratio(1)) { Ratio.zero() } else { fail Fault.out_of_range }
-}
-
 fn power_of_exact_root(base: Ratio, exponent: Ratio) -> Ratio? {
   whole_power(try reals.exact_root(base, exponent.bottom), Ratio.of_integer(exponent.top))
 }
@@ -248,11 +240,12 @@ fn any_power(base: Ratio, exponent: Ratio) -> Ratio {
   }
 
   if base.is_negative() and not exponent.is_whole() { fail Fault.negative_root }
-  size = power_of_exact_root(base.abs(), exponent) else in_range(reals.power(base.abs(), exponent))
+  size = power_of_exact_root(base.abs(), exponent)
+    else numbers.rounded(reals.power(base.abs(), exponent))
   if base.is_negative() and exponent.top.magnitude.is_odd() { size.negated() } else { size }
 }
 
-// Handles the cases in which `exact` returns none.
+// Handles the cases in which `exact` returns none. Fails with a Fault, or if it's out of range.
 fn Operation.approximate(self, operands: [Ratio]) -> Ratio {
   x = operands[0]
   match self {
@@ -263,14 +256,15 @@ fn Operation.approximate(self, operands: [Ratio]) -> Ratio {
     :cbrt if x.is_negative() => any_power(x.abs(), Ratio(1, 3)).negated()
     :cbrt => any_power(x, Ratio(1, 3))
     :ln | :log10 if x.is_negative() or x.is_zero() => fail Fault.bad_logarithm
-    :ln => in_range(reals.ln(x))
-    :log10 => in_range(reals.log10(x))
-    :exp => in_range(reals.exp(x))
+    :ln => numbers.rounded(reals.ln(x))
+    :log10 => numbers.rounded(reals.log10(x))
+    :exp => numbers.rounded(reals.exp(x))
     :add | :subtract | :multiply | :negate | :abs | :min | :max => panic("these are always exact")
   }
 }
 
-// The operands and the result are in SI, and are as `numbers.kept` returns them.
+// The operands and the result are in SI, and are as `numbers.kept` returns them. A result that's
+// too close to zero for that becomes 0, so that a term which dies away doesn't stop the run.
 pub fn Operation.calculate(self, operands: [Ratio]) -> Ratio {
   require operands.size == @operand_count
 
@@ -295,6 +289,10 @@ pub fn Operation.calculate(self, operands: [Ratio]) -> Ratio {
     succeeds
   }
 
-  number = @exact(operands) else @approximate(operands)
-  if numbers.is_kept_exactly(number) { number } else { in_range(number) }
+  numbers.kept(@exact(operands) else @approximate(operands)) catch OutOfRange(end) {
+    match end {
+      :too_close_to_zero => Ratio.zero()
+      :too_large => fail Fault.too_large
+    }
+  }
 }

@@ -2,7 +2,7 @@ import ./model
 
 fn number(numeral: Str) -> Ratio {
   size = numbers.parse(numeral.trim_prefix("-")) else panic("it's a numeral")
-  numbers.kept(if numeral.starts_with("-") { size.negated() } else { size }) else panic("it fits")
+  numbers.kept(if numeral.starts_with("-") { size.negated() } else { size })
 }
 
 fn result(operation: Operation, operands: Str) -> Text {
@@ -58,9 +58,9 @@ test "a calculation with no answer fails" {
   expect result(:power, "-8 0.2") fails :negative_root
   expect result(each(:ln, :log10), each("0", "-1")) fails :bad_logarithm
   expect result(each(:round_up, :round_down), each("1 0", "1 -1")) fails :bad_step
-  expect result(:multiply, "1e200 1e200") fails :out_of_range
-  expect result(:power, each("10 400", "10 400.5", "2 1e300")) fails :out_of_range
-  expect result(:exp, "1000") fails :out_of_range
+  expect result(:multiply, "1e200 1e200") fails Fault.too_large
+  expect result(:power, each("10 400", "10 400.5", "2 1e300")) fails Fault.too_large
+  expect result(:exp, "1000") fails Fault.too_large
 }
 
 test "a result that's too close to zero is 0" {
@@ -70,15 +70,16 @@ test "a result that's too close to zero is 0" {
 }
 
 test "any operands give a number in range, or a fault" (operation: Operation, x: F64, y: F64) {
-  operands = [x, y].filter_map(float => numbers.kept(try Ratio.of_float(float)))
+  operands =
+    [x, y].filter_map(float => numbers.kept(try Ratio.of_float(float)) catch _ { return none })
   if operands.size < operation.operand_count { return }
   answer = operation.calculate(operands[..operation.operand_count]) catch _ { return }
   expect answer.to_float() is not none
 }
 
-// Returns none if it's refused as out of range.
+// Returns none if it's refused as too large.
 fn answer(operation: Operation, operands: [Ratio]) -> Ratio? {
-  operation.calculate(operands) catch :out_of_range { return none }
+  operation.calculate(operands) catch :too_large { return none }
 }
 
 type Lead = Int where 100 <= it <= 999

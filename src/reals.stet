@@ -2,6 +2,7 @@
 // `ln(1 + 1e-12)` or `1.005^360`, so these work to about twice a float's precision, and the caller
 // rounds once.
 import big { Integer }
+import ./numbers { OutOfRange }
 import ./ratio { Ratio }
 
 // The series are added up in whole numbers, with this many binary places.
@@ -50,10 +51,10 @@ pub fn ln(x: Ratio) -> Ratio {
 
 pub fn log10(x: Ratio) -> Ratio { ln(x).divided_by(ln_10) else panic("ln 10 isn't zero") }
 
-// Returns none if the result is far above a float's range, and 0 if it's far below.
-pub fn exp(x: Ratio) -> Ratio? {
+// Fails if the result would be far out of range. One that's only just out is left to the caller.
+pub fn exp(x: Ratio) -> Ratio {
   if Ratio(max_logarithm).is_less_than(x.abs()) {
-    return if x.is_negative() { Ratio.zero() } else { none }
+    fail if x.is_negative() { OutOfRange.too_close_to_zero } else { OutOfRange.too_large }
   }
 
   division = to_fixed(x).div_rem_floor(to_fixed(ln_2)) else panic("ln 2 isn't zero")
@@ -68,8 +69,8 @@ pub fn exp(x: Ratio) -> Ratio? {
   from_fixed(sum).times(power_of_two(doublings))
 }
 
-// Takes a base above zero. Far outside a float's range, it returns what `exp` does.
-pub fn power(base: Ratio, exponent: Ratio) -> Ratio? { exp(exponent.times(ln(base))) }
+// Takes a base above zero. Far outside a float's range, it fails as `exp` does.
+pub fn power(base: Ratio, exponent: Ratio) -> Ratio { exp(exponent.times(ln(base))) }
 
 // Takes a number above zero. Returns none unless its root is whole.
 fn whole_root(number: Integer, degree: Integer) -> Ratio? {

@@ -88,8 +88,11 @@ pub fn Unit.worth(self) -> Ratio? {
     base = Ratio.of_integer(prime.to_integer())
     worth = worth.times(try base.pow(whole))
     if not exponent.is_whole() {
-      root = try reals.power(base, exponent.minus(Ratio(whole)))
-      worth = worth.times(try numbers.rounded(root))
+      root = numbers.rounded(reals.power(base, exponent.minus(Ratio(whole)))) catch _ {
+        return none
+      }
+
+      worth = worth.times(root)
     }
   }
 
@@ -102,7 +105,7 @@ pub fn Unit.to_si(self, number: Ratio) -> Ratio? {
     result is some(value) and value.value() == number.value().times(worth.value())
   }
 
-  numbers.kept(number.times(try @worth()))
+  numbers.kept(number.times(try @worth())) catch _ { return none }
 }
 
 // Converts a value in SI to a number of these units. Returns none if that's out of range.
@@ -131,7 +134,7 @@ pub fn Unit.from_si(self, value: Ratio) -> Ratio? {
     ratio.equal_just_if_worth_the_same(count, quotient)
   }
 
-  if numbers.kept(quotient) is none { none } else { quotient }
+  if numbers.is_in_range(quotient) { quotient } else { none }
 }
 
 // Converting to SI and back gives the same number, unless it's so long that it's rounded.
