@@ -2,14 +2,11 @@
 import ./checker { Checked }
 import ./dimension { Dimension, describe, makeup }
 import ./sheet { column_name }
+import ./walks
 
 // A parameter that can have any dimension is shown by its name alone.
 fn parameter_text(name: Str, needed: Dimension) -> Text {
-  if needed == dimension.base(checker.unknown_name(name)) {
-    name
-  } else {
-    "{name}: {makeup(needed)}"
-  }
+  if needed == dimension.base(walks.unknown_name(name)) { name } else { "{name}: {makeup(needed)}" }
 }
 
 // Returns a line for each definition and column, in the worksheet's order, and then one for each
