@@ -1,13 +1,11 @@
 // Checks the dimensions of a whole worksheet, and decides which mistake is reported first.
-part proofs/checker
-
+import ./column_check { has_no_odd_cell, has_odd_cell, has_uniform_columns, is_value }
 import ./dimension { Dimension }
 import ./dimension_rules { has_dimension }
 import ./inference { Fact }
 import ./names
 import ./problem { Problem }
 import ./sheet { Sheet }
-import ./unknowns { Unknowns }
 import ./walks {
   Signature, Walk, are_right_values, can_be_shown, is_bad_request, is_blamed,
   right_facts_have_dimensions,
@@ -27,93 +25,6 @@ spec fn has_bad_value(sheet: Sheet, problem: Problem) -> Bool {
   }
 }
 
-spec fn value_has_dimension(sheet: Sheet, name: Text, found: Dimension) -> Bool {
-  sheet.definitions.get(name) is some(definition) and has_dimension(sheet, definition.body, found)
-}
-
-// Says that `problem` points to a cell whose dimension really isn't that of its column's top cell.
-spec fn has_odd_cell(sheet: Sheet, problem: Problem) -> Bool {
-  any _, cells in sheet.columns {
-    any cell in cells {
-      sheet.definitions.get(cell)?.at == problem.at and any top: Dimension, found: Dimension {
-        value_has_dimension(sheet, cells[0], top)
-          and value_has_dimension(sheet, cell, found)
-          and found != top
-      }
-    }
-  }
-}
-
-spec fn has_uniform_columns(sheet: Sheet, signatures: Map<Text, Signature>) -> Bool {
-  every _, cells in sheet.columns {
-    every cell in cells {
-      if is_value(sheet, cells[0]) and is_value(sheet, cell) {
-        signatures.get(cells[0]) is some(top)
-          and signatures.get(cell) is some(own)
-          and own.result == top.result
-      }
-    }
-  }
-}
-
-// Returns the first cell whose dimension isn't the top one's. A cell that a mismatch has left with
-// no dimension can't be compared.
-fn first_odd_cell(cells: [Text], values: Map<Text, Fact>) -> Text? {
-  claim (result is none) == every cell in cells { not is_odd(cells[0], cell, values) }
-  claim if result is some(odd) {
-    any i, cell in cells {
-      cell == odd
-        and is_odd(cells[0], odd, values)
-        and every above in cells[..i] { not is_odd(cells[0], above, values) }
-    }
-  }
-
-  top = try values.get(try cells.first())
-  cells.first_where(cell => values.get(cell) is some(fact) and fact.dimension != top.dimension)
-}
-
-fn odd_cell_problem(
-  sheet: Sheet,
-  column: Str,
-  top: Text,
-  odd: Text,
-  values: Map<Text, Fact>,
-) -> Problem {
-  claim sheet.definitions.get(odd)?.at == result.at
-
-  definition = sheet.definitions[odd]
-  definition.locate(
-    inference.mismatch(
-      Unknowns(),
-      definition.at,
-      "the cells of `{column}` need the same dimension",
-      ("top row", values[top].dimension),
-      ("this row", values[odd].dimension),
-    )
-  )
-}
-
-// One mixed column can spoil others, so this reports the odd cell that's earliest in `order`.
-fn check_columns(sheet: Sheet, order: [Text], values: Map<Text, Fact>) {
-  proved require are_right_values(sheet, values)
-  claim if succeeds { has_no_odd_cell(sheet, values) }
-  claim if fails problem { has_odd_cell(sheet, problem) }
-
-  var earliest: Problem? = none, earliest_position = order.size
-  for column, cells in sheet.columns {
-    odd = first_odd_cell(cells, values) else continue
-    position = order.find(odd) else panic("the order has every definition")
-    if earliest is none or position < earliest_position {
-      found = odd_cell_problem(sheet, column, cells[0], odd, values)
-      proof odd_cell_is_real(sheet, column, odd, values, found)
-      earliest = found
-      earliest_position = position
-    }
-  }
-
-  if earliest is some(found) { fail found }
-}
-
 // Checks the named values and the columns. `order` has the definitions in an order that works.
 fn check_values(sheet: Sheet, order: [Text]) -> Map<Text, Fact> {
   claim if fails problem {
@@ -130,39 +41,26 @@ fn check_values(sheet: Sheet, order: [Text]) -> Map<Text, Fact> {
     }
   }
 
-  // A mismatch may only be the effect of a mixed column. So the check goes on with all that doesn't
-  // depend on it, and the columns are compared before it's reported.
-  var values = Map<Text, Fact>(), first_problem: Problem? = none, spoiled = Set<Text>()
+  var values = Map<Text, Fact>()
   for done, name in order {
     invariant are_right_values(sheet, values)
-    invariant if first_problem is some(found) {
-      has_bad_value(sheet, found)
-    } else {
-      every earlier in order[..done] {
-        if is_value(sheet, earlier) { values.has(earlier) }
-      }
+    invariant every earlier in order[..done] {
+      if is_value(sheet, earlier) { values.has(earlier) }
     }
 
     definition = sheet.definitions[name]
-    if first_problem is not none and names.names_used(definition).any(used => spoiled.has(used)) {
-      spoiled.add(name)
-      continue
-    }
-
     if not definition.parameters.is_empty() { continue }
     var walk = Walk(sheet, values)
     fact = walk.follow(definition.body, []) catch e {
-      if sheet.columns.is_empty() { fail e }
-      if first_problem is none { first_problem = definition.locate(e) }
-      spoiled.add(name)
-      continue
+      // The mismatch may only be the effect of a mixed column, so such a column is reported first.
+      column_check.check_columns_past_mismatch(sheet, order, done, values)
+      fail definition.locate(e)
     }
 
     values[name] = fact
   }
 
-  check_columns(sheet, order, values)
-  if first_problem is some(found) { fail found }
+  column_check.check_columns(sheet, order, values)
   values
 }
 
@@ -229,6 +127,6 @@ pub fn check(sheet: Sheet) -> Checked {
     }
   }
 
-  proof columns_are_listed_alike(sheet, values, signatures)
+  proof column_check.columns_are_listed_alike(sheet, values, signatures)
   Checked { sheet, order, signatures, result_dimensions }
 }

@@ -1,21 +1,5 @@
 // Why the columns that the checker accepts are uniform, and those that it refuses aren't.
-part of checker
-
-spec fn is_value(sheet: Sheet, name: Text) -> Bool {
-  sheet.definitions.get(name) is some(definition) and definition.parameters.is_empty()
-}
-
-spec fn is_odd(top: Text, cell: Text, values: Map<Text, Fact>) -> Bool {
-  values.get(top) is some(first)
-    and values.get(cell) is some(fact)
-    and fact.dimension != first.dimension
-}
-
-spec fn has_no_odd_cell(sheet: Sheet, values: Map<Text, Fact>) -> Bool {
-  every _, cells in sheet.columns {
-    every cell in cells { not is_odd(cells[0], cell, values) }
-  }
-}
+part of column_check
 
 proof fn odd_cell_is_real(
   sheet: Sheet,
@@ -43,7 +27,7 @@ proof fn odd_cell_is_real(
   }
 }
 
-proof fn columns_are_listed_alike(
+pub proof fn columns_are_listed_alike(
   sheet: Sheet,
   values: Map<Text, Fact>,
   signatures: Map<Text, Signature>,
