@@ -212,6 +212,16 @@ fn add_cells(edit sheet: Sheet, calculated: [Calculated]) -> Map<Text, Place> {
   places
 }
 
+// Mistakes are looked for, and columns are listed, in the worksheet's order.
+fn in_written_order(take definitions: Map<Text, Definition>) -> Map<Text, Definition> {
+  var entries = List<(Text, Definition)>(), sorted = Map<Text, Definition>()
+  for name, definition in take definitions { entries.push((name, definition)) }
+  entries.sort_by_int(entry => entry.1.at.start)
+  for (name, definition) in take entries { sorted[name] = definition }
+  sorted
+}
+
+// `calculated` has the worksheet's calculated columns, which `sheet` doesn't have yet.
 pub fn write_out(edit sheet: Sheet, calculated: [Calculated]) {
   for name, found in sheet.tables { feeds.check(name, found) }
   places = add_cells(edit sheet, calculated)
@@ -232,8 +242,5 @@ pub fn write_out(edit sheet: Sheet, calculated: [Calculated]) {
     sheet.requests[i].body = body
   }
 
-  // Mistakes are looked for, and columns are listed, in the worksheet's order.
-  var entries = sheet.definitions.entry_list()
-  entries.sort_by_int(entry => entry.value.at.start)
-  sheet.definitions = Map.of(entries, entry => (entry.key, entry.value))
+  sheet.definitions = in_written_order(replace(edit sheet.definitions, Map()))
 }
