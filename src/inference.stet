@@ -104,12 +104,6 @@ fn result_dimension(
 ) -> Dimension {
   require operands.size == operation.operand_count
 
-  // Whenever the dimensions are known, a sum or a comparison passes just if they're the same.
-  claim if (old unknowns).names.is_empty()
-      and operation is :add | :subtract | :min | :max | :round_up | :round_down {
-    succeeds == (operands[0].dimension == operands[1].dimension)
-  }
-
   first = operands[0].dimension
   match operation.rule {
     :keeps => first
@@ -147,14 +141,16 @@ pub fn infer(edit unknowns: Unknowns, operation: Operation, at: Span, operands: 
   claim if is_known { unknowns.names.is_empty() }
   claim if is_known and succeeds { result.constant is not :pending }
 
-  // Every operation gives the dimension that the rules do, and refuses only what they refuse.
-  claim if is_known and succeeds {
+  // Every operation gives the dimension that the rules do, and refuses only what they refuse. Only
+  // a power needs to know its operands' values for that.
+  spec is_settled = is_known or ((old unknowns).names.is_empty() and operation is not :power)
+  claim if is_settled and succeeds {
     every base: Text {
       measure_of(operation, measures(operands, base)) == result.measure(base)
     }
   }
 
-  claim if is_known and fails {
+  claim if is_settled and fails {
     any base: Text { measure_of(operation, measures(operands, base)) is none }
   }
 

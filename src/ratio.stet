@@ -51,18 +51,6 @@ pub spec fn is_worth(ratio: Ratio, top: Int, bottom: Int) -> Bool {
   ratio.top.value() * bottom == top * ratio.bottom.value()
 }
 
-spec fn is_sum(sum: Ratio, a: Ratio, b: Ratio) -> Bool {
-  is_worth(
-    sum,
-    a.top.value() * b.bottom.value() + b.top.value() * a.bottom.value(),
-    a.bottom.value() * b.bottom.value(),
-  )
-}
-
-spec fn is_product(product: Ratio, a: Ratio, b: Ratio) -> Bool {
-  is_worth(product, a.top.value() * b.top.value(), a.bottom.value() * b.bottom.value())
-}
-
 fn divide_evenly(number: Integer, factor: Integer) -> Integer {
   claim result.value() * factor.value() == number.value()
 
@@ -73,6 +61,8 @@ fn divide_evenly(number: Integer, factor: Integer) -> Integer {
 
 fn reduced(take top: Integer, take bottom: Integer) -> Ratio {
   proved require bottom.value() > 0
+
+  // This is a step of the next claim's proof, and promises nothing more than that does.
   claim is_worth(result, top.value(), bottom.value())
   claim result.value() == fraction(top.value(), bottom.value()) by {
     fractions.is_the_only_form(result.value(), top.value(), bottom.value())
@@ -98,7 +88,6 @@ pub fn Ratio.of_integer(take number: Integer) -> Ratio {
 
 pub fn Ratio.new(top: Int, bottom: Int = 1) -> Ratio {
   require bottom > 0
-  claim is_worth(result, top, bottom)
   claim result.value() == fraction(top, bottom)
   claim if bottom == 1 { result.value() == whole(top) }
 
@@ -131,25 +120,18 @@ pub fn Ratio.abs(self) -> Ratio {
 }
 
 pub fn Ratio.plus(self, other: Ratio) -> Ratio {
-  claim is_sum(result, self, other)
   claim result.value() == @value().plus(other.value())
 
   reduced(@top.mul(other.bottom).add(other.top.mul(@bottom)), @bottom.mul(other.bottom))
 }
 
 pub fn Ratio.minus(self, other: Ratio) -> Ratio {
-  claim is_worth(
-    result,
-    @top.value() * other.bottom.value() - other.top.value() * @bottom.value(),
-    @bottom.value() * other.bottom.value(),
-  )
   claim result.value() == @value().minus(other.value())
 
   @plus(other.negated())
 }
 
 pub fn Ratio.times(self, other: Ratio) -> Ratio {
-  claim is_product(result, self, other)
   claim result.value() == @value().times(other.value()) by {
     fractions.is_the_only_form(
       result.value(),
@@ -181,10 +163,6 @@ pub fn Ratio.inverse(self) -> Ratio? {
 // Returns none if `divisor` is zero.
 pub fn Ratio.divided_by(self, divisor: Ratio) -> Ratio? {
   claim (result is none) == (divisor.top.value() == 0)
-  claim if result is some(quotient) {
-    is_worth(quotient, @top.value() * divisor.bottom.value(), @bottom.value() * divisor.top.value())
-  }
-
   claim if result is some(quotient) { quotient.value().times(divisor.value()) == @value() } by {
     if result is some(quotient) {
       (found, by_value) = (quotient.value(), divisor.value())
