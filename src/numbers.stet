@@ -45,6 +45,9 @@ pub fn rounded(number: Ratio) -> Ratio {
 pub fn kept(take number: Ratio) -> Ratio {
   claim if is_short(number.value()) { succeeds and result == number }
 
+  // This is a step of the proof that `Operation.calculate` refuses no exact result for being small.
+  claim if fails :too_large { number.value().top.abs() >= number.value().bottom }
+
   if is_kept_exactly(number) { number } else { rounded(number) }
 }
 
