@@ -81,6 +81,15 @@ test "lost output gives exit code 3" with scenarios {
   })
 }
 
+const duct: Str = embed "../examples/duct.air"
+
+test "the duct example, which README.md starts with" with scenarios {
+  with_tool(() => {
+    expect run_sheet(duct)
+      == CommandResult { stdout: "d = 381.635 [mm] = 15.025 [in]\nround_up(d, 2 [in]) = 16 [in]\n" }
+  })
+}
+
 const office: Str = embed "../examples/office.air"
 
 // These results were also worked out separately, with plain floats.
