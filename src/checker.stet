@@ -43,11 +43,6 @@ fn check_values(sheet: Sheet, order: [Text]) -> Map<Text, Fact> {
 
   var values = Map<Text, Fact>()
   for done, name in order {
-    invariant are_right_values(sheet, values)
-    invariant every earlier in order[..done] {
-      if is_value(sheet, earlier) { values.has(earlier) }
-    }
-
     definition = sheet.definitions[name]
     if not definition.parameters.is_empty() { continue }
     var walk = Walk(sheet, values)

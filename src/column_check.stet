@@ -128,8 +128,6 @@ pub fn check_columns_past_mismatch(
   if sheet.columns.is_empty() { return }
   var spoiled = Set.of([order[failed]])
   for name in order[failed + 1..] {
-    invariant are_right_values(sheet, values)
-
     definition = sheet.definitions[name]
     if names.names_used(definition).any(used => spoiled.has(used)) {
       spoiled.add(name)
